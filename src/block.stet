@@ -31,11 +31,14 @@ pub type Pass = Int where 1 <= it <= 2 * max_pairs
 pub data Label { address: Address, pass: Pass, seed: u64 }
 
 pub fn build(label: Label) -> Block {
+  // A block identifies itself.
+  claim head_label(result) == label and identify(result) == label
+
   var block = [u8(0); block_size]
   fill_pattern(edit block, label)
-  store_label(edit block, 0, label)
   store_label(edit block, tail_label_at, label)
-  block.store_le64(seal_at, seal_for(block, label.pass))
+  store_label(edit block, 0, label)
+  seal(edit block, label.pass)
   block
 }
 
@@ -55,6 +58,14 @@ fn inversion_of(pass: Pass) -> u64 {
   if pass % 2 == 0 { all_ones } else { 0 }
 }
 
+fn seal(edit block: Block, pass: Pass) {
+  claim block.load_le64(seal_at) == seal_for(block, pass)
+  claim head_label(block) == head_label(old block)
+
+  block.store_le64(seal_at, seal_for(block, pass))
+  prove block[..seal_at] == (old block)[..seal_at]
+}
+
 fn seal_for(block: Block, pass: Pass) -> u64 {
   sum = crc.crc64(0, block[..seal_at])
   if pass % 2 == 0 { ~(sum ^ crc_of_inversion) } else { sum }
@@ -62,12 +73,17 @@ fn seal_for(block: Block, pass: Pass) -> u64 {
 
 fn store_label(edit block: Block, at: Size, label: Label) {
   require at <= tail_label_at
+  claim load_label(block, at) == label
 
   inversion = inversion_of(label.pass)
   block.store_le64(at, magic ^ inversion)
   block.store_le64(at + 8, u64(label.address) ^ inversion)
   block.store_le64(at + 16, pair_of(label.pass) ^ inversion)
   block.store_le64(at + 24, label.seed ^ inversion)
+  prove block.load_le64(at) == magic ^ inversion
+  prove block.load_le64(at + 8) == u64(label.address) ^ inversion
+  prove block.load_le64(at + 16) == pair_of(label.pass) ^ inversion
+  prove block.load_le64(at + 24) == label.seed ^ inversion
 }
 
 fn load_label(block: Block, at: Size) -> Label? {
