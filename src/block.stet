@@ -16,6 +16,10 @@ import ./span { Address }
 pub const block_size = 4096
 pub const block_bits = block_size * 8
 
+// A card programs a sector at a time, so a write can only tear between sectors.
+pub const sector_size = 512
+pub const sectors_per_block = block_size / sector_size
+
 const label_size = 32
 const seal_at = block_size - 8
 const tail_label_at = seal_at - label_size
@@ -29,6 +33,9 @@ const crc_of_inversion = crc.crc64(0, [u8(0); seal_at]) ^ crc.crc64(0, [u8(0xff)
 pub type Block = [u8; block_size]
 pub type Pass = Int where 1 <= it <= 2 * max_pairs
 pub data Label { address: Address, pass: Pass, seed: u64 }
+
+// Bit 0 is the lowest bit of a block's first byte.
+pub type Position = Int where 0 <= it < block_bits
 
 pub fn build(label: Label) -> Block {
   // A block identifies itself.

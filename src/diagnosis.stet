@@ -1,10 +1,6 @@
 // Works out what happened to one block, from what was read and the label that it was written with.
-import ./block { Block, Label, Pass, block_bits, block_size }
+import ./block { Block, Label, Pass, Position, block_size, sector_size, sectors_per_block }
 import ./span { Address }
-
-// A card programs a sector at a time, so a write can only tear between sectors.
-pub const sector_size = 512
-pub const sectors_per_block = block_size / sector_size
 
 // Unrelated sectors differ in 2,048 bits, give or take 32. One that's this close is a damaged copy.
 const max_wrong_bits_per_sector = 512
@@ -12,8 +8,6 @@ const max_wrong_bits_per_sector = 512
 const zeros = [u8(0); block_size]
 const ones = [u8(0xff); block_size]
 
-// Bit 0 is the lowest bit of a block's first byte.
-pub type Position = Int where 0 <= it < block_bits
 pub data WrongBit { position: Position, reads_one: Bool }
 
 pub type Fault =

@@ -1,5 +1,5 @@
 import random
-import ./block { Block, Label, block_size, build }
+import ./block { Block, Label, Position, block_size, build }
 
 const latest = Label { address: 5, pass: 3, seed: 9 }
 
