@@ -1,0 +1,78 @@
+// Every fault that a test has seen, kept as runs of addresses, so that a fake card's millions of
+// failed blocks take one entry.
+import ./diagnosis { Fault }
+import ./span { Address, BlockCount, Span }
+
+// Neighbors that share a fault. If they're misplaced, `fault` is the first one's. They then hold
+// the blocks meant for `period` addresses in a row, over and over.
+pub data Run { span: Span, fault: Fault, period: BlockCount = 1 } where period <= span.count()
+
+pub fn Run.shows(self, address: Address, fault: Fault) -> Bool {
+  if not @span.has(address) { return false }
+  :misplaced(source) = @fault else return fault == @fault
+  fault is :misplaced(meant_for) and meant_for == source + (address - @span.first) % @period
+}
+
+// Adds the fault if it continues the run, and returns whether it did.
+fn Run.extend(edit self, address: Address, fault: Fault) -> Bool {
+  claim if not result { self == old self }
+  claim if result {
+    every a: Address, f: Fault {
+      @shows(a, f) == ((old self).shows(a, f) or (a == address and f == fault))
+    }
+  }
+
+  if address != @span.end { return false }
+  period = @period_with(fault) else return false
+  @span.end += 1
+  @period = period
+  true
+}
+
+// Returns the period once this fault is added at the end, or none if it doesn't continue the run.
+fn Run.period_with(self, fault: Fault) -> Int? {
+  :misplaced(source) = @fault else return if fault == @fault { @period } else { none }
+  :misplaced(meant_for) = fault else return none
+  count = @span.count()
+  if meant_for == source + count % @period { return @period }
+  if @period == count and meant_for == source + count { count + 1 } else { none }
+}
+
+// A *sweep* is a series of runs at rising addresses, as one pass over the card leaves.
+pub type Findings { pub readonly runs: List<Run> = [], sweep_starts: List<Size> = [0] }
+
+pub fn Findings.new() -> Findings { Findings {} }
+
+pub spec fn Findings.shows(self, address: Address, fault: Fault) -> Bool {
+  any run in @runs { run.shows(address, fault) }
+}
+
+// Faults can come in any order, but it's only fast if they come in a few sweeps.
+pub fn Findings.record(edit self, address: Address, fault: Fault) {
+  // The fault is on record, no earlier one is lost, and none is made up.
+  claim every a: Address, f: Fault {
+    @shows(a, f) == ((old self).shows(a, f) or (a == address and f == fault))
+  }
+
+  if @is_known(address, fault) { return }
+  if not @runs.is_empty() {
+    last = @runs.size - 1
+    if @runs[last].extend(address, fault) { return }
+    if address < @runs[last].span.end { @sweep_starts.push(@runs.size) }
+  }
+
+  @runs.push(Run { span: Span.single(address), fault })
+}
+
+fn Findings.is_known(self, address: Address, fault: Fault) -> Bool {
+  claim if result { @shows(address, fault) }
+
+  var end = @runs.size
+  for start in reverse @sweep_starts {
+    at = start + @runs[start..end].partition_point(run => run.span.end <= address)
+    if at < end and @runs[at].shows(address, fault) { return true }
+    end = start
+  }
+
+  false
+}
