@@ -12,3 +12,4 @@ pub data Span { first: Address, end: BlockCount } where first < end
 pub fn Span.single(address: Address) -> Span { Span { first: address, end: address + 1 } }
 pub fn Span.count(self) -> BlockCount { @end - @first }
 pub fn Span.has(self, address: Int) -> Bool { @first <= address < @end }
+pub fn Span.overlaps(self, other: Span) -> Bool { @first < other.end and other.first < @end }
