@@ -1,0 +1,106 @@
+import random
+import ./block { Position, block_size }
+import ./diagnosis { Fault }
+import ./findings { Run }
+import ./simulator { Beyond, Defect, Design, Flaw, SimulatedCard }
+import ./span { Span }
+
+type Few = Int where 1 <= it <= 12
+type FewPasses = Int where 2 <= it <= 5
+
+fn surveyed(take design: Design, plan: Plan = Plan {}) -> Outcome {
+  var card = SimulatedCard(design)
+  run(edit card, plan)
+}
+
+fn between(first: Int, end: Int) -> Span { Span { first, end } }
+
+// A card of 8 blocks, with these flaws in blocks 2 and 3.
+fn flawed(flaws: [Flaw]) -> Design {
+  Design { claimed: 8, real: 8, defects: flaws.map(flaw => Defect { cells: between(2, 4), flaw }) }
+}
+
+test "a healthy card is never faulted" (size: Few, passes: FewPasses, seed: u64) {
+  outcome = surveyed(Design { claimed: size, real: size }, Plan { passes, seed })
+  expect outcome.findings.runs.is_empty() and outcome.stretch == between(0, size)
+}
+
+test "each flaw is called by its own name" (passes: FewPasses, seed: u64) {
+  for (flaw, fault) in [
+    (Flaw.dead, Fault.lost),
+    (Flaw.stale, Fault.stale(1)),
+    (Flaw.torn(3), Fault.torn(3)),
+    (Flaw.noise, Fault.garbled),
+  ] {
+    outcome = surveyed(flawed([flaw]), Plan { passes, seed })
+    expect outcome.findings.runs == [Run { span: between(2, 4), fault }]
+    expect outcome.stretch == between(4, 8)
+  }
+}
+
+test "a fake card is sound for just its real size" (real: Few, extra: Few, beyond: Beyond) {
+  outcome = surveyed(Design { claimed: real + extra, real, beyond })
+  span = between(real, real + extra)
+  expected = match beyond {
+    :wrap => Run { span, fault: :misplaced(0), period: min(real, extra) }
+    :repeat => Run { span, fault: :misplaced(real - 1) }
+    :discard => Run { span, fault: :lost }
+  }
+
+  expect outcome.findings.runs == [expected] and outcome.stretch == between(0, real)
+}
+
+test "of two addresses that share storage, the higher is reported with the lower" {
+  outcome = surveyed(flawed([:alias(5)]))
+  expect outcome.findings.runs == [Run { span: between(5, 7), fault: :misplaced(2), period: 2 }]
+  expect outcome.stretch == between(0, 5)
+}
+
+// Folds generated flaws onto the card's cells.
+fn any_design(real: Few, extra: Few?, beyond: Beyond, flaws: [(u8, Flaw)]) -> Design {
+  defects = flaws.map(((cell, flaw)) => Defect {
+    cells: Span.single(Int(cell) % real),
+    flaw: if flaw is :alias(target) { :alias(target % real) } else { flaw },
+  })
+
+  Design { claimed: real + (extra else 0), real, beyond, defects }
+}
+
+// This asks nothing of the diagnosis. It uses the card as its owner would.
+test "photos stored in the recommended stretch come back, whatever is wrong with the card" (
+  real: Few,
+  extra: Few?,
+  beyond: Beyond,
+  flaws: List<(u8, Flaw)>,
+  passes: FewPasses,
+  seed: u64,
+) {
+  var card = SimulatedCard(any_design(real, extra, beyond, flaws))
+  sound = run(edit card, Plan { passes, seed }).stretch else return
+  var rng = random.new(seed), buffer = [u8(0); block_size]
+  photos = List.filled_by(sound.count(), _ => rng.bytes(block_size))
+  for i, photo in photos {
+    buffer.copy_from(photo)
+    card.write(sound.first + i, buffer)
+  }
+
+  for i, photo in photos {
+    card.read(sound.first + i, edit buffer)
+    expect buffer[..] == photo
+  }
+}
+
+test "just the flawed blocks fail, however their flaws combine" (
+  size: Few,
+  flaws: List<(u8, Flaw)>,
+  seed: u64,
+) {
+  // An alias fails another address than its own, and a flip can be undone by a second one.
+  lasting = flaws.filter(((_, flaw)) => flaw is not :alias(_) | :flip(_))
+  design = any_design(size, none, :wrap, lasting)
+  runs = surveyed(design, Plan { seed }).findings.runs
+  for address in 0..size {
+    is_flawed = design.defects.any(defect => defect.cells.has(address))
+    expect runs.any(found => found.span.has(address)) == is_flawed
+  }
+}
