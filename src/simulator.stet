@@ -124,15 +124,28 @@ fn SimulatedCard.spoil_read(edit self, cell: Address, edit contents: Block) {
   for defect in @design.defects {
     if not defect.cells.has(cell) { continue }
     match defect.flaw {
-      :stuck(position, true) => contents[position / 8] |= mask_of(position)
-      :stuck(position, false) => contents[position / 8] &= ~mask_of(position)
-      :flip(position) => if is_first_read { contents[position / 8] ^= mask_of(position) }
+      :flip(position) => if is_first_read {
+        set_bit(edit contents, position, not has_bit(@cells[cell], position))
+      }
       :noise => for at in 0..block_size by 8 {
         contents.store_le64(at, splitmix.next(edit @noise_state))
       }
-      :alias(_) | :dead | :stale | :torn(_) => {}
+      :alias(_) | :dead | :stale | :torn(_) | :stuck(_, _) => {}
+    }
+  }
+
+  // Stuck bits go last, so that no other flaw can move one.
+  for defect in @design.defects {
+    if defect.flaw is :stuck(position, is_one) and defect.cells.has(cell) {
+      set_bit(edit contents, position, is_one)
     }
   }
 }
 
-fn mask_of(position: Position) -> u8 { u8(1) << (position % 8) }
+fn has_bit(contents: Block, position: Position) -> Bool {
+  (contents[position / 8] >> (position % 8)) & 1 == 1
+}
+
+fn set_bit(edit contents: Block, position: Position, is_one: Bool) {
+  if has_bit(contents, position) != is_one { contents[position / 8] ^= u8(1) << (position % 8) }
+}

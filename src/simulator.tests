@@ -55,6 +55,13 @@ test "a stuck bit stays, and a flipped one doesn't" {
   expect flaky.fetch(0) == filled(0xff)
 }
 
+test "a flip doesn't undo a stuck bit, or another flip" {
+  flaws = [each(Flaw.stuck(0, false), Flaw.flip(0)), Flaw.flip(0)]
+  defects = flaws.map(flaw => Defect { cells: Span.single(0), flaw })
+  var card = SimulatedCard(Design { claimed: 1, real: 1, defects })
+  expect card.fetch(0)[0] == 0xfe
+}
+
 test "noise differs from read to read" {
   var card = one_cell(:noise)
   first = card.fetch(0)

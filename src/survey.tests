@@ -95,8 +95,8 @@ test "just the flawed blocks fail, however their flaws combine" (
   flaws: List<(u8, Flaw)>,
   seed: u64,
 ) {
-  // An alias fails another address than its own, and a flip can be undone by a second one.
-  lasting = flaws.filter(((_, flaw)) => flaw is not :alias(_) | :flip(_))
+  // An alias fails another address than its own.
+  lasting = flaws.filter(((_, flaw)) => flaw is not :alias(_))
   design = any_design(size, none, :wrap, lasting)
   runs = surveyed(design, Plan { seed }).findings.runs
   for address in 0..size {
