@@ -16,6 +16,7 @@ pub type Fault =
   | misplaced(Address)       // It was meant for this other address.
   | torn(Size)               // It mixes writes, and only this many sectors are from the latest.
   | flipped(List<WrongBit>)  // It's the right block, but for these bits.
+  | stuck(List<WrongBit>)    // These bits were wrong again in a retest. One read can't show that.
   | garbled                  // Some of it resembles nothing that was written.
 
 // Returns none if the block is sound.

@@ -1,6 +1,6 @@
 import random
-import ./block { Position, block_size }
-import ./diagnosis { Fault }
+import ./block { block_size }
+import ./diagnosis { Fault, WrongBit }
 import ./findings { Run }
 import ./simulator { Beyond, Defect, Design, Flaw, SimulatedCard }
 import ./span { Span }
@@ -36,6 +36,30 @@ test "each flaw is called by its own name" (passes: FewPasses, seed: u64) {
     expect outcome.findings.runs == [Run { span: between(2, 4), fault }]
     expect outcome.stretch == between(4, 8)
   }
+}
+
+test "a stuck bit is found and told from a flip, wherever it is" (
+  bit: WrongBit,
+  passes: FewPasses,
+  seed: u64,
+) {
+  plan = Plan { passes, seed }
+  stuck = surveyed(flawed([:stuck(bit.position, bit.reads_one)]), plan)
+  expect stuck.findings.runs == [Run { span: between(2, 4), fault: :stuck([bit]) }]
+
+  flips = surveyed(flawed([:flip(bit.position)]), plan).findings.runs
+  expect flips.sum(found => found.span.count()) == 2
+  for found in flips {
+    expect found.fault is :flipped([wrong]) and wrong.position == bit.position
+  }
+}
+
+test "a stuck bit on a card that wraps is reported once" (bit: WrongBit) {
+  design = Design { ..flawed([:stuck(bit.position, bit.reads_one)]), claimed: 30 }
+  expect surveyed(design).findings.runs == [
+    Run { span: between(8, 30), fault: :misplaced(0), period: 8 },
+    Run { span: between(2, 4), fault: :stuck([bit]) },
+  ]
 }
 
 test "a fake card is sound for just its real size" (real: Few, extra: Few, beyond: Beyond) {
