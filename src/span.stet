@@ -13,3 +13,22 @@ pub fn Span.single(address: Address) -> Span { Span { first: address, end: addre
 pub fn Span.count(self) -> BlockCount { @end - @first }
 pub fn Span.has(self, address: Int) -> Bool { @first <= address < @end }
 pub fn Span.overlaps(self, other: Span) -> Bool { @first < other.end and other.first < @end }
+
+// People read and write a span with its last address, as "5-9", or as "5" if it has only one.
+Span is Shown {
+  fn text(self) -> Text {
+    if @count() == 1 { "{@first}" } else { "{@first}-{@end - 1}" }
+  }
+}
+
+// Counts an address once, however many of the spans have it.
+pub fn count_covered(spans: [Span]) -> Int {
+  var count = 0, counted_to = 0
+  for span in spans.sorted_by(span => span.first) {
+    if span.end <= counted_to { continue }
+    count += span.end - max(span.first, counted_to)
+    counted_to = span.end
+  }
+
+  count
+}
