@@ -11,7 +11,14 @@ import ./survey
 
 fn main() -> u8 {
   options = cli.read<Options>("cardtruth") catch e { return cli.report(e) }
-  design = options.design()
+  design = options.design() catch e {
+    return cli.report(
+      cli.invalid(
+        "cardtruth",
+        "the fault at block {e.cells.first} reaches past the last real block, {e.last_cell}",
+      )
+    )
+  }
 
   // Without this, the system may grant the memory and then kill whatever it likes to find it.
   if Machine.memory() is :ok(memory) and design.real * block_size > memory.available {

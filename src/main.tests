@@ -51,3 +51,42 @@ test "an impossible card or test is refused" with scenarios {
     expect huge.exit_code == 2 and huge.stderr.contains("has to fit in memory")
   })
 }
+
+test "a card with every flaw" with scenarios {
+  arguments = "96K --alias 20-21=1 --dead 3 --dead 23 --stale 4-5 --torn 6=3 --stuck-low 7=32767"
+    + " --stuck-high 7=64 --flip 8=0 --noise 9"
+  stdout = """
+    Tested 24 blocks (96.0 KiB) in 2 passes, with seed 1.
+    FAULTY: 10 blocks (40.0 KiB) failed.
+
+    Failed blocks:
+      3      lost       reads as blank
+      4-5    stale      still holds the data of pass 1
+      6      torn       has 3 of 8 sectors from the latest write
+      7      stuck      bit 64 stuck at 1, bit 32767 stuck at 0
+      8      flipped    bit 0 misread as 0, not confirmed as stuck
+      9      garbled    holds data that was never written
+      20-21  misplaced  holds the data meant for 1-2
+      23     lost       reads as blank
+
+    Largest sound stretch: 10-19, which is 10 blocks (40.0 KiB) from byte 40960.
+    Write nothing outside it, since that may overwrite what's inside.
+
+    """
+  with_tool(() => {
+    expect run_command(arguments) == CommandResult { exit_code: 1, stdout }
+  })
+}
+
+test "an impossible flaw is refused" with scenarios {
+  with_tool(() => {
+    outside = refusal("the fault at block 2 reaches past the last real block, 3")
+    expect run_command("64K --real 16K --dead 2-4") == outside
+    expect run_command("16K --alias 2-3=3") == outside
+    for flaw in ["--torn 1=0", "--torn 1=8", "--flip 1=32768", "--flip 1", "--stale 2-1"] {
+      refused = run_command("16K {flaw}")
+      expect refused.exit_code == 2 and refused.stdout == ""
+      expect refused.stderr.starts_with("cardtruth: {flaw.cut(' ').0} ")
+    }
+  })
+}

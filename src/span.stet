@@ -15,11 +15,22 @@ pub fn Span.has(self, address: Int) -> Bool { @first <= address < @end }
 pub fn Span.overlaps(self, other: Span) -> Bool { @first < other.end and other.first < @end }
 
 // People read and write a span with its last address, as "5-9", or as "5" if it has only one.
-Span is Shown {
+pub Span is Shown, FromText {
+  misfit = "has to be a block or a rising range of blocks, such as 5 or 5-9"
+
   fn text(self) -> Text {
     if @count() == 1 { "{@first}" } else { "{@first}-{@end - 1}" }
   }
+
+  fn read(text: Str) -> Span? {
+    (start, rest) = text.cut('-')
+    first = try parse_address(start)
+    last = try parse_address(rest else start)
+    if first <= last { Span { first, end: last + 1 } } else { none }
+  }
 }
+
+fn parse_address(text: Str) -> Address? { Address.of(try text.parse_digits(10)) }
 
 // Counts an address once, however many of the spans have it.
 pub fn count_covered(spans: [Span]) -> Int {
