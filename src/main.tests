@@ -24,6 +24,7 @@ test "a card that holds a quarter of its claim" with scenarios {
   stdout = """
     Tested 16 blocks (64.0 KiB) in 2 passes, with seed 1.
     FAULTY: 12 blocks (48.0 KiB) failed.
+    Pattern: addresses wrap around every 4 blocks (16.0 KiB).
 
     Failed blocks:
       4-15  misplaced  holds the data meant for 0-3, over and over
@@ -58,6 +59,7 @@ test "a card with every flaw" with scenarios {
   stdout = """
     Tested 24 blocks (96.0 KiB) in 2 passes, with seed 1.
     FAULTY: 10 blocks (40.0 KiB) failed.
+    Pattern: scattered faults.
 
     Failed blocks:
       3      lost       reads as blank
@@ -88,5 +90,14 @@ test "an impossible flaw is refused" with scenarios {
       expect refused.exit_code == 2 and refused.stdout == ""
       expect refused.stderr.starts_with("cardtruth: {flaw.cut(' ').0} ")
     }
+  })
+}
+
+test "the other kinds of fake" with scenarios {
+  with_tool(() => {
+    expect run_command("64K --real 16K --beyond repeat").stdout.lines()[2]
+      == "Pattern: every address from 4 on repeats block 3."
+    expect run_command("64K --real 16K --beyond discard").stdout.lines()[2]
+      == "Pattern: all that's written from block 4 on is lost."
   })
 }

@@ -3,17 +3,19 @@ import printf
 import ./block { block_size, sectors_per_block }
 import ./diagnosis { Fault, WrongBit }
 import ./findings { Run }
+import ./pattern { Pattern }
 import ./span { Span, count_covered }
 import ./survey { Outcome, Plan }
 
 pub fn render(plan: Plan, outcome: Outcome) -> Text {
   var text = "Tested {amount(outcome.claimed)} in {plan.passes} passes, with seed {plan.seed}.\n"
   runs = outcome.findings.runs
-  if runs.is_empty() {
-    text.add("HEALTHY: every block read back as it was written.\n")
-  } else {
+  if pattern.recognize(runs, outcome.claimed) is some(found) {
     text.add("FAULTY: {amount(count_covered(runs.map(run => run.span)))} failed.\n")
+    text.add("Pattern: {describe(found)}.\n")
     text.add("\nFailed blocks:\n{table_of(runs)}")
+  } else {
+    text.add("HEALTHY: every block read back as it was written.\n")
   }
 
   text.add("\n{advice(outcome)}")
@@ -23,6 +25,16 @@ pub fn render(plan: Plan, outcome: Outcome) -> Text {
 fn amount(blocks: Int) -> Text {
   noun = if blocks == 1 { "block" } else { "blocks" }
   "{blocks} {noun} ({printf.format_size(blocks * block_size, :binary)})"
+}
+
+fn describe(found: Pattern) -> Text {
+  match found {
+    :wraps(length) => "addresses wrap around every {amount(length)}"
+    :repeats(first) => "every address from {first} on repeats block {first - 1}"
+    :discards(first) => "all that's written from block {first} on is lost"
+    :fails_from(first) => "every block from {first} on failed"
+    :scattered => "scattered faults"
+  }
 }
 
 fn table_of(runs: [Run]) -> Text {

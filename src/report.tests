@@ -18,6 +18,7 @@ test "each fault's wording, in order of address" {
     == """
       Tested 11 blocks (44.0 KiB) in 4 passes, with seed 7.
       FAULTY: 11 blocks (44.0 KiB) failed.
+      Pattern: every block from 0 on failed.
 
       Failed blocks:
         0    lost       reads as blank
