@@ -1,9 +1,10 @@
 import random
-import ./block { block_size }
+import ./block { Block, block_size }
+import ./card { Card }
 import ./diagnosis { Fault, WrongBit }
 import ./findings { Run }
 import ./simulator { Beyond, Defect, Design, Flaw, SimulatedCard }
-import ./span { Span }
+import ./span { Address, BlockCount, Span }
 
 type Few = Int where 1 <= it <= 12
 type FewPasses = Int where 2 <= it <= 5
@@ -127,4 +128,58 @@ test "just the flawed blocks fail, however their flaws combine" (
     is_flawed = design.defects.any(defect => defect.cells.has(address))
     expect runs.any(found => found.span.has(address)) == is_flawed
   }
+}
+
+// Sits between the test and a card, and keeps the reference copies that the test does without.
+type Witness {
+  inner: SimulatedCard,
+  writes: List<(Address, Block)> = [],
+  failed: Set<Address> = Set(),
+  strays: List<(Address, Address)> = [],  // Where an intact block was found, and was meant for.
+}
+
+Witness is Card {
+  fn claimed_blocks(self) -> BlockCount { @inner.claimed_blocks() }
+
+  fn write(edit self, address: Address, contents: Block) {
+    @inner.write(address, contents)
+    @writes.push((address, contents))
+  }
+
+  fn read(edit self, address: Address, edit contents: Block) {
+    @inner.read(address, edit contents)
+    latest = @writes.last_where(write => write.0 == address) else panic("read before any write")
+    if latest.1 != contents { @failed.add(address) }
+    for (meant_for, written) in @writes {
+      if meant_for != address and written == contents { @strays.push((address, meant_for)) }
+    }
+  }
+}
+
+test "the outcome agrees with a witness that kept a copy of every block" (
+  real: Few,
+  extra: Few?,
+  beyond: Beyond,
+  flaws: List<(u8, Flaw)>,
+  passes: FewPasses,
+  seed: u64,
+) {
+  var witness = Witness { inner: SimulatedCard(any_design(real, extra, beyond, flaws)) }
+  outcome = run(edit witness, Plan { passes, seed })
+  runs = outcome.findings.runs
+  for (address, meant_for) in witness.strays {
+    expect runs.any(found => found.shows(address, :misplaced(meant_for)))
+  }
+
+  var longest: Span? = none, sound_from = 0
+  for address in 0..outcome.claimed {
+    expect runs.any(found => found.span.has(address)) == witness.failed.has(address)
+    if witness.failed.has(address) {
+      sound_from = address + 1
+    } else if address + 1 - sound_from > (longest?.count() else 0) {
+      longest = between(sound_from, address + 1)
+    }
+  }
+
+  expect outcome.stretch == longest
 }
