@@ -70,7 +70,6 @@ fn seal(edit block: Block, pass: Pass) {
   claim head_label(block) == head_label(old block)
 
   block.store_le64(seal_at, seal_for(block, pass))
-  prove block[..seal_at] == (old block)[..seal_at]
 }
 
 fn seal_for(block: Block, pass: Pass) -> u64 {

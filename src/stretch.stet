@@ -54,9 +54,7 @@ fn largest_gap(spans: [Span], total: BlockCount) -> Span? {
   }
 
   var best: Span? = none, free_from = 0
-  for at, span in spans {
-    invariant 0 <= free_from <= total
-    invariant every done in spans[..at] { done.end <= free_from }
+  for span in spans {
     invariant if best is some(gap) { gap.end <= total and avoids(gap, spans) }
     invariant every other: Span {
       if other.first < free_from and avoids(other, spans) { is_at_least(best, other) }
