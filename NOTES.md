@@ -16,3 +16,17 @@
    store there, I get back.
 5. No stretch that tested sound is longer than the recommended one.
 6. Stale data, wrapped addresses, torn blocks and stuck bits are each called by their own name.
+
+## Other rules
+- K, M, G and T are powers of 1,024, with or without a B, and a size is a whole number of blocks.
+- There are at least two passes, since one can't show stale data or try each bit both ways.
+- Blocks are written from the top down, so of addresses that share storage, the lowest tests sound.
+- A block that fails in any pass has failed. One that fails in several ways has a line for each.
+- Of two equally long sound stretches, the lower is recommended.
+- Blocks with wrong bits get two extra passes. A bit is stuck if it's wrong the same way there too,
+  and flipped if not.
+- A read gets one diagnosis, and where the data came from outranks wrong bits. So in a block that's
+  also misplaced, stale, torn or lost, a stuck bit may be called flipped, or not be listed.
+- A block is garbled if a sector has over an eighth of its bits wrong, or can't be traced to a write.
+- The pattern is a wrap only if that explains most of the addresses past the wrap.
+- The report lists every finding, however many lines that takes.
