@@ -1,6 +1,7 @@
 import random
 import ./block { Block, block_size }
 import ./card { Card }
+import ./cards { Sample }
 import ./diagnosis { Fault, WrongBit }
 import ./findings { Run }
 import ./simulator { Beyond, Defect, Design, Flaw, SimulatedCard }
@@ -81,28 +82,13 @@ test "of two addresses that share storage, the higher is reported with the lower
   expect outcome.stretch == between(0, 5)
 }
 
-// Folds generated flaws onto the card's cells.
-fn any_design(real: Few, extra: Few?, beyond: Beyond, flaws: [(u8, Flaw)]) -> Design {
-  defects = flaws.map(((cell, flaw)) => Defect {
-    cells: Span.single(Int(cell) % real),
-    flaw: if flaw is :alias(target) { :alias(target % real) } else { flaw },
-  })
-
-  Design { claimed: real + (extra else 0), real, beyond, defects }
-}
-
 // This asks nothing of the diagnosis. It uses the card as its owner would.
 test "photos stored in the recommended stretch come back, whatever is wrong with the card" (
-  real: Few,
-  extra: Few?,
-  beyond: Beyond,
-  flaws: List<(u8, Flaw)>,
-  passes: FewPasses,
-  seed: u64,
+  sample: Sample,
 ) {
-  var card = SimulatedCard(any_design(real, extra, beyond, flaws))
-  sound = run(edit card, Plan { passes, seed }).stretch else return
-  var rng = random.new(seed), buffer = [u8(0); block_size]
+  var card = SimulatedCard(sample.design())
+  sound = run(edit card, sample.plan()).stretch else return
+  var rng = random.new(sample.seed), buffer = [u8(0); block_size]
   photos = List.filled_by(sound.count(), _ => rng.bytes(block_size))
   for i, photo in photos {
     buffer.copy_from(photo)
@@ -115,16 +101,12 @@ test "photos stored in the recommended stretch come back, whatever is wrong with
   }
 }
 
-test "just the flawed blocks fail, however their flaws combine" (
-  size: Few,
-  flaws: List<(u8, Flaw)>,
-  seed: u64,
-) {
+test "just the flawed blocks fail, however their flaws combine" (sample: Sample) {
   // An alias fails another address than its own.
-  lasting = flaws.filter(((_, flaw)) => flaw is not :alias(_))
-  design = any_design(size, none, :wrap, lasting)
-  runs = surveyed(design, Plan { seed }).findings.runs
-  for address in 0..size {
+  lasting = sample.flaws.filter(((_, _, flaw)) => flaw is not :alias(_))
+  design = Sample { ..sample, extra: none, flaws: lasting }.design()
+  runs = surveyed(design, sample.plan()).findings.runs
+  for address in 0..design.claimed {
     is_flawed = design.defects.any(defect => defect.cells.has(address))
     expect runs.any(found => found.span.has(address)) == is_flawed
   }
@@ -133,7 +115,8 @@ test "just the flawed blocks fail, however their flaws combine" (
 // Sits between the test and a card, and keeps the reference copies that the test does without.
 type Witness {
   inner: SimulatedCard,
-  writes: List<(Address, Block)> = [],
+  latest: Map<Address, Block> = Map(),
+  meant_for: Map<Block, Address> = Map(),  // Every block that was ever written.
   failed: Set<Address> = Set(),
   strays: List<(Address, Address)> = [],  // Where an intact block was found, and was meant for.
 }
@@ -143,29 +126,23 @@ Witness is Card {
 
   fn write(edit self, address: Address, contents: Block) {
     @inner.write(address, contents)
-    @writes.push((address, contents))
+    @latest[address] = contents
+    @meant_for[contents] = address
   }
 
   fn read(edit self, address: Address, edit contents: Block) {
     @inner.read(address, edit contents)
-    latest = @writes.last_where(write => write.0 == address) else panic("read before any write")
-    if latest.1 != contents { @failed.add(address) }
-    for (meant_for, written) in @writes {
-      if meant_for != address and written == contents { @strays.push((address, meant_for)) }
+    latest = @latest.get(address) else panic("read before any write")
+    if latest != contents { @failed.add(address) }
+    if @meant_for.get(contents) is some(meant_for) and meant_for != address {
+      @strays.push((address, meant_for))
     }
   }
 }
 
-test "the outcome agrees with a witness that kept a copy of every block" (
-  real: Few,
-  extra: Few?,
-  beyond: Beyond,
-  flaws: List<(u8, Flaw)>,
-  passes: FewPasses,
-  seed: u64,
-) {
-  var witness = Witness { inner: SimulatedCard(any_design(real, extra, beyond, flaws)) }
-  outcome = run(edit witness, Plan { passes, seed })
+test "the outcome agrees with a witness that kept a copy of every block" (sample: Sample) {
+  var witness = Witness { inner: SimulatedCard(sample.design()) }
+  outcome = run(edit witness, sample.plan())
   runs = outcome.findings.runs
   for (address, meant_for) in witness.strays {
     expect runs.any(found => found.shows(address, :misplaced(meant_for)))
@@ -182,4 +159,21 @@ test "the outcome agrees with a witness that kept a copy of every block" (
   }
 
   expect outcome.stretch == longest
+}
+
+test "a card that wraps thousands of times, with flaws that overlap" {
+  defects = [
+    Defect { cells: between(0, 2), flaw: :stuck(9000, true) },
+    Defect { cells: between(1, 3), flaw: :stuck(9001, false) },
+  ].list()
+  high = WrongBit { position: 9000, reads_one: true }
+  low = WrongBit { position: 9001, reads_one: false }
+  outcome = surveyed(Design { claimed: 10_003, real: 5, defects })
+  expect outcome.stretch == between(3, 5)
+  expect outcome.findings.runs == [
+    Run { span: between(5, 10_003), fault: :misplaced(0), period: 5 },
+    Run { span: between(0, 1), fault: :stuck([high]) },
+    Run { span: between(1, 2), fault: :stuck([high, low]) },
+    Run { span: between(2, 3), fault: :stuck([low]) },
+  ]
 }
