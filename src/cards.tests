@@ -32,3 +32,37 @@ pub fn Sample.design(self) -> Design {
 
   Design { claimed: @real + (@extra else 0), real: @real, beyond: @beyond, defects }
 }
+
+// The wrong bits are in the first label, the pattern, the second label and the seal.
+const kinds: List<Flaw> = [
+  :alias(0),
+  :alias(3),
+  :dead,
+  :stale,
+  :torn(2),
+  :torn(7),
+  :stuck(64, true),
+  :stuck(9000, false),
+  :stuck(32512, true),
+  :flip(64),
+  :flip(32767),
+  :noise,
+]
+
+// Every pair of kinds of flaw, on ranges that overlap, on an honest card and on each kind of fake.
+pub fn paired_flaws() -> List<Design> {
+  var designs = List<Design>()
+  for (claimed, beyond) in [(6, Beyond.wrap), (20, :wrap), (9, :repeat), (9, :discard)] {
+    for low in kinds {
+      for high in kinds {
+        defects: List<Defect> = [
+          Defect { cells: Span { first: 1, end: 4 }, flaw: low },
+          Defect { cells: Span { first: 3, end: 6 }, flaw: high },
+        ]
+        designs.push(Design { claimed, real: 6, beyond, defects })
+      }
+    }
+  }
+
+  designs
+}

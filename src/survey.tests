@@ -1,9 +1,10 @@
 import random
 import ./block { Block, block_size }
 import ./card { Card }
-import ./cards { Sample }
+import ./cards { Sample, paired_flaws }
 import ./diagnosis { Fault, WrongBit }
 import ./findings { Run }
+import ./model
 import ./simulator { Beyond, Defect, Design, Flaw, SimulatedCard }
 import ./span { Address, BlockCount, Span }
 
@@ -176,4 +177,58 @@ test "a card that wraps thousands of times, with flaws that overlap" {
     Run { span: between(1, 2), fault: :stuck([high, low]) },
     Run { span: between(2, 3), fault: :stuck([low]) },
   ]
+}
+
+// Lists each address's faults, by counting through the runs.
+fn faults_by_address(outcome: Outcome) -> List<List<Fault>> {
+  var faults = List.filled(outcome.claimed, List<Fault>())
+  for found in outcome.findings.runs {
+    for step in 0..found.span.count() {
+      faults[found.span.first + step].push(match found.fault {
+        :misplaced(source) => :misplaced(source + step % found.period)
+        else => found.fault
+      })
+    }
+  }
+
+  faults
+}
+
+fn check_names(design: Design, plan: Plan) {
+  predicted = model.predicted_faults(design, plan)
+  for address, faults in faults_by_address(surveyed(design, plan)) {
+    expect (address, Set.of(faults)) == (address, predicted[address])
+    expect faults.size == predicted[address].size
+    for fault in faults { expect is_true_of(design, address, fault) }
+  }
+}
+
+// Whatever the rules for naming are, the owner mustn't be told of a flaw that the block hasn't got.
+fn is_true_of(design: Design, address: Address, fault: Fault) -> Bool {
+  cell = model.cell_of(design, address) else return fault is :lost
+  flaws = model.flaws_of(design, cell)
+  misreads = flaws.filter_map(flaw => match flaw {
+    :stuck(position, _) | :flip(position) => position
+    else => none
+  })
+
+  match fault {
+    :lost => flaws.has(:dead)
+    :stale(_) => flaws.has(:stale)
+    :misplaced(other) => other != address and model.cell_of(design, other) == cell
+    :torn(_) => flaws.any(flaw => flaw is :torn(_))
+    :stuck(bits) => bits.all(bit => flaws.has(:stuck(bit.position, bit.reads_one)))
+    :flipped(bits) => bits.all(bit => misreads.has(bit.position))
+    // A wrong bit in a label can hide where a block came from.
+    :garbled => flaws.has(:noise) or misreads.any(bit => bit / 8 is 0..=31 | 4056..=4087)
+  }
+}
+
+test "each block's faults are called what the model calls them" (sample: Sample) {
+  check_names(sample.design(), sample.plan())
+}
+
+test "every pair of flaws is called what the model calls it" {
+  plan = Plan { passes: each(2, 3) }
+  for design in paired_flaws() { check_names(design, plan) }
 }
