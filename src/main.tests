@@ -1,5 +1,11 @@
 // These run the real main on a simulated machine.
 import server/scenarios { CommandResult, run_command }
+import ./cards { Sample, paired_flaws }
+import ./model
+import ./reading { read_report }
+import ./simulator { Defect, Design }
+import ./span { Span }
+import ./survey { Plan }
 
 fn with_tool(scene: fn()) { scenarios.run(main, autostart: false, scene) }
 
@@ -100,4 +106,66 @@ test "the other kinds of fake" with scenarios {
     expect run_command("64K --real 16K --beyond discard").stdout.lines()[2]
       == "Pattern: all that's written from block 4 on is lost."
   })
+}
+
+fn arguments_for(design: Design, plan: Plan) -> Text {
+  var words = "{4 * design.claimed}K --real {4 * design.real}K --beyond {design.beyond.name}"
+  words.add(" --passes {plan.passes} --seed {plan.seed}")
+  for defect in design.defects {
+    cells = "{defect.cells.first}-{defect.cells.end - 1}"
+    words.add(match defect.flaw {
+      :alias(target) => " --alias {cells}={target}"
+      :dead => " --dead {cells}"
+      :stale => " --stale {cells}"
+      :torn(sectors) => " --torn {cells}={sectors}"
+      :stuck(bit, is_one) => " --stuck-{if is_one { "high" } else { "low" }} {cells}={bit}"
+      :flip(bit) => " --flip {cells}={bit}"
+      :noise => " --noise {cells}"
+    })
+  }
+
+  words
+}
+
+fn check_report(design: Design, plan: Plan) {
+  // On a command line, --stuck-high outranks --stuck-low, whichever comes first.
+  defects = design.defects.sorted_by(defect => defect.flaw is :stuck(_, true))
+  faults = model.predicted_faults(Design { ..design, defects }, plan)
+  failed_count = faults.count(found => not found.is_empty())
+  stretch = model.predicted_stretch(faults)
+
+  ran = run_command(arguments_for(design, plan))
+  expect ran.stderr == "" and ran.exit_code == if failed_count == 0 { 0 } else { 1 }
+  report = read_report(ran.stdout)
+  expect report.claimed == design.claimed and report.plan == plan
+  expect report.failed_count == failed_count and (report.pattern is none) == (failed_count == 0)
+  for address, listed in report.faults {
+    expect (address, Set.of(listed), listed.size)
+      == (address, faults[address], faults[address].size)
+  }
+
+  expect report.stretch == stretch and report.first_byte == stretch.map(span => span.first * 4096)
+  expect report.has_warning == (failed_count > 0 and stretch is not none)
+
+  // No two addresses in the stretch share a cell, whether or not the test saw that.
+  sound = report.stretch else return
+  cells = List.filled_by(sound.count(), i => model.cell_of(design, sound.first + i))
+  expect not cells.has(none) and Set.of(cells).size == sound.count()
+}
+
+test "the report says what the card really did" (sample: Sample) with scenarios {
+  with_tool(() => check_report(sample.design(), sample.plan()))
+}
+
+test "the report is right for every pair of flaws" with scenarios {
+  with_tool(() => for design in paired_flaws() { check_report(design, Plan {}) })
+}
+
+test "the report is right for a card that wraps hundreds of times" with scenarios {
+  defects: List<Defect> = [
+    Defect { cells: Span { first: 0, end: 2 }, flaw: :stale },
+    Defect { cells: Span { first: 1, end: 3 }, flaw: :torn(5) },
+    Defect { cells: Span { first: 2, end: 4 }, flaw: :stuck(9000, true) },
+  ]
+  with_tool(() => check_report(Design { claimed: 2_000, real: 7, defects }, Plan { passes: 3 }))
 }
