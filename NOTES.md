@@ -28,5 +28,6 @@
 - A read gets one diagnosis, and where the data came from outranks wrong bits. So in a block that's
   also misplaced, stale, torn or lost, a stuck bit may be called flipped, or not be listed.
 - A block is garbled if a sector has over an eighth of its bits wrong, or can't be traced to a write.
-- The pattern is a wrap only if that explains most of the addresses past the wrap.
+- The pattern is a wrap only if most addresses past the wrap hold the data meant for their place in
+  the first lap. That lap has every sound block, and every one whose data was found further on.
 - The report lists every finding, however many lines that takes.

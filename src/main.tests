@@ -139,6 +139,7 @@ fn check_report(design: Design, plan: Plan) {
   report = read_report(ran.stdout)
   expect report.claimed == design.claimed and report.plan == plan
   expect report.failed_count == failed_count and (report.pattern is none) == (failed_count == 0)
+  if report.pattern is some(named) { expect model.is_true_pattern(named, design, faults) }
   for address, listed in report.faults {
     expect (address, Set.of(listed), listed.size)
       == (address, faults[address], faults[address].size)

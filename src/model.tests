@@ -2,6 +2,7 @@
 // NOTES.md. It runs no card and diagnoses no bytes, so that it shares no mistakes with that code.
 import ./block { Block, Label, Pass, Position, build }
 import ./diagnosis { Fault, WrongBit }
+import ./pattern { Pattern }
 import ./simulator { Design, Flaw }
 import ./span { Address, Span }
 import ./survey { Plan }
@@ -54,6 +55,33 @@ pub fn predicted_stretch(faults: [Set<Fault>]) -> Span? {
   }
 
   longest
+}
+
+// Whether the pattern's sentence in the report is true of a card with these faults.
+pub fn is_true_pattern(pattern: Pattern, design: Design, faults: [Set<Fault>]) -> Bool {
+  claimed = design.claimed
+  failed_from = (faults.find_last_where(found => found.is_empty()) else -1) + 1
+  match pattern {
+    :wraps(length) => failed_from <= length < claimed and mostly_wraps(design, faults, length)
+    :repeats(first) => first < claimed and every address in first..claimed {
+      faults[address].has(:misplaced(first - 1))
+        and cell_of(design, address) == cell_of(design, first - 1)
+    }
+    :discards(first) => first < claimed and faults[first..].all(found => found.has(:lost))
+    :fails_from(first) => first == failed_from and claimed - first >= 2
+    :scattered => claimed - failed_from < 2
+  }
+}
+
+// Whether most addresses from `length` on share a cell with one in the first lap, and showed it.
+pub fn mostly_wraps(design: Design, faults: [Set<Fault>], length: Int) -> Bool {
+  var wrapped = 0
+  for address in length..design.claimed {
+    is_shared = cell_of(design, address) == cell_of(design, address % length)
+    if is_shared and faults[address].has(:misplaced(address % length)) { wrapped += 1 }
+  }
+
+  2 * wrapped > design.claimed - length
 }
 
 // The addresses are those that lead to it, in rising order.

@@ -1,7 +1,7 @@
 // Sums up a card's findings as one pattern. It's only a summary: the recommended stretch doesn't
 // depend on it.
 import ./findings { Run }
-import ./span { Address, BlockCount }
+import ./span { Address, BlockCount, Span, count_covered }
 
 // Each number is an address from which every block failed, and so a limit on what the card holds.
 pub type Pattern =
@@ -42,23 +42,41 @@ fn start_of_failed_tail(runs: [Run], claimed: BlockCount) -> Int {
   start
 }
 
-// Takes the shortest distance that a block moved and that spans all of the sound ones, and accepts
-// it if it explains most addresses from there on. It needn't explain all, since a bad cell hides
-// the wrap at each address that leads to it.
+// Takes the shortest distance that a block moved and that explains most addresses from there on. It
+// needn't explain all, since a bad cell hides the wrap at each address that leads to it.
 fn wrap_length(runs: [Run], failed_from: Int, claimed: BlockCount) -> BlockCount? {
-  distances = runs.filter_map(run => distance_moved(run))
-  length = try distances.filter(distance => distance > 0 and distance >= failed_from).min()
-  explained = runs.sum(run => if fits_wrap(run, length) { run.span.count() } else { 0 })
-  if 2 * explained > claimed - length { length } else { none }
+  // The first lap has every block that was sound, and every one whose data turned up further on.
+  var least = failed_from
+  for run in runs {
+    if distance_moved(run) is some(distance) {
+      least = max(least, run.span.first - distance + run.period)
+    }
+  }
+
+  distances = runs.filter_map(run => distance_moved(run)).filter(distance => distance >= least)
+  shortest = try distances.min()
+
+  // An alias can make the shortest misleading. But twice that may be the second of a million laps.
+  var lengths = distances.filter(distance => distance < 2 * shortest).sorted()
+  lengths.dedup()
+  for length in lengths {
+    explained = count_covered(runs.filter_map(run => wrapped_part(run, length)))
+    if 2 * explained > claimed - length { return length }
+  }
+
+  none
 }
 
-fn distance_moved(run: Run) -> Int? {
-  if run.fault is :misplaced(source) { run.span.first - source } else { none }
+// How far the run is above where its blocks were meant to be, or none if it isn't above.
+fn distance_moved(run: Run) -> BlockCount? {
+  :misplaced(source) = run.fault else return none
+  BlockCount.of(run.span.first - source)
 }
 
-// Whether every block of the run is a whole number of laps above where it was meant to be.
-fn fits_wrap(run: Run, length: BlockCount) -> Bool {
-  distance = distance_moved(run) else return false
-  keeps_step = run.period == run.span.count() or run.period % length == 0
-  distance > 0 and distance % length == 0 and keeps_step
+// The blocks at the start of the run that hold what they would if addresses wrapped at `length`.
+fn wrapped_part(run: Run, length: BlockCount) -> Span? {
+  :misplaced(source) = run.fault else return none
+  first = run.span.first
+  if first < length or source != first % length or source + run.period > length { return none }
+  if run.period == length { run.span } else { Span { first, end: first + run.period } }
 }

@@ -1,3 +1,6 @@
+import ./cards { Sample, paired_flaws }
+import ./diagnosis { Fault }
+import ./model
 import ./simulator { Beyond, Defect, Design, Flaw, SimulatedCard }
 import ./span { Span }
 import ./survey
@@ -39,4 +42,48 @@ test "an end that fails in mixed ways isn't given a cause" {
   expect pattern_of(Design { claimed: 12, real: 12, defects }) == :fails_from(6)
   expect pattern_of(Design { claimed: 4, real: 4, defects: [defect(0, 4, :stale)] })
     == :fails_from(0)
+}
+
+fn check_pattern(design: Design) {
+  faults = model.predicted_faults(design, survey.Plan {})
+  named = pattern_of(design)
+  expect (named is none) == faults.all(found => found.is_empty())
+  if named is some(pattern) { expect model.is_true_pattern(pattern, design, faults) }
+
+  // Unless an alias moves blocks too, a fake is named for what it does, wherever that shows.
+  if design.defects.any(flawed => flawed.flaw is :alias(_)) { return }
+  real = design.real
+  does_wrap = design.beyond is :wrap or real == 1
+  is_wrap = does_wrap and model.mostly_wraps(design, faults, real)
+  expect (named is some(:wraps(_))) == is_wrap
+  if is_wrap { expect named == :wraps(real) }
+  if is_wrap or design.claimed - real < 2 { return }
+  if design.beyond is :discard { expect named is some(:discards(first)) and first <= real }
+  if faults[real..].all(found => found == Set.of([Fault.misplaced(real - 1)])) {
+    expect named == :repeats(real)
+  }
+}
+
+test "the pattern that's named is true of the card" (sample: Sample) {
+  check_pattern(sample.design())
+}
+
+test "the pattern is true for every pair of flaws" {
+  for design in paired_flaws() { check_pattern(design) }
+}
+
+test "a bit that's stuck in every block doesn't make a card wrap sooner" {
+  everywhere = defect(0, 8, :stuck(9000, true))
+  expect pattern_of(Design { claimed: 64, real: 8, beyond: :repeat, defects: [everywhere] })
+    == :repeats(8)
+
+  cell = each(1..8)
+  defects: List<Defect> = [everywhere, defect(cell, cell + 1, :alias(0))]
+  expect pattern_of(Design { claimed: 64, real: 8, defects }) == :wraps(8)
+}
+
+test "an alias of any one block doesn't hide a wrap" {
+  cell = each(0..8)
+  defects: List<Defect> = [defect(cell, cell + 1, :alias(each(0..8)))]
+  expect pattern_of(Design { claimed: 64, real: 8, defects }) == :wraps(8)
 }
