@@ -29,6 +29,9 @@ pub fn diagnose(found: Block, expected: Label) -> Fault? {
     result == :misplaced(label.address)
   }
 
+  // A block with wrong bits has at least one, which a retest can then look for.
+  claim if result is some(:flipped(bits)) { not bits.is_empty() }
+
   // Most reads of a fake card fail the first test, which saves building a block.
   if block.head_label(found) == expected and found == block.build(expected) { return none }
   if block.identify(found) is some(label) and label != expected {
@@ -50,6 +53,8 @@ type Candidate { origin: Origin, contents: Block }
 
 // With no seal to go by, this traces each sector to the write that it came from.
 fn diagnose_damage(found: Block, expected: Label) -> Fault {
+  claim if result is :flipped(bits) { not bits.is_empty() or found == block.build(expected) }
+
   origins = trace_sectors(found, expected) else return :garbled
   fresh = origins.count(origin => origin == :written(expected))
   if fresh == sectors_per_block { return :flipped(wrong_bits(found, block.build(expected))) }
@@ -103,11 +108,19 @@ simd fn resembles(found: Block, original: Block, sector: Size) -> Bool {
 }
 
 fn wrong_bits(found: Block, original: Block) -> List<WrongBit> {
+  claim if result.is_empty() { found == original }
+
   var bits = List<WrongBit>()
   for at in 0..block_size by 8 {
+    invariant if bits.is_empty() {
+      every i in 0..at { found[i] == original[i] }
+    }
+
     word = found.load_le64(at)
     var differences = word ^ original.load_le64(at)
     while differences != 0 {
+      invariant if bits.is_empty() { differences == word ^ original.load_le64(at) }
+
       bit = differences.trailing_zeros()
       bits.push(WrongBit { position: at * 8 + bit, reads_one: (word >> bit) & 1 == 1 })
       differences &= differences - 1

@@ -47,12 +47,18 @@ pub spec fn Findings.shows(self, address: Address, fault: Fault) -> Bool {
   any run in @runs { run.shows(address, fault) }
 }
 
+pub spec fn Findings.has_failed(self, address: Int) -> Bool {
+  any run in @runs { run.span.has(address) }
+}
+
 // Faults can come in any order, but it's only fast if they come in a few sweeps.
 pub fn Findings.record(edit self, address: Address, fault: Fault) {
   // The fault is on record, no earlier one is lost, and none is made up.
   claim every a: Address, f: Fault {
     @shows(a, f) == ((old self).shows(a, f) or (a == address and f == fault))
   }
+
+  claim every a: Address { @has_failed(a) == ((old self).has_failed(a) or a == address) }
 
   if @is_known(address, fault) { return }
   if not @runs.is_empty() {
