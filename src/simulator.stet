@@ -5,7 +5,7 @@
 import bitset { BitSet }
 import splitmix
 import ./block { Block, Position, block_size, sector_size, sectors_per_block }
-import ./card { Card }
+import ./card { Card, History }
 import ./span { Address, BlockCount, Span }
 
 // What a card does with an address past its real storage.
@@ -47,10 +47,13 @@ pub type SimulatedCard {
   written: BitSet = BitSet(),  // This and `was_read` only track defective cells.
   was_read: BitSet = BitSet(),
   noise_state: u64 = 0,
+  past: ProofOnly<History> = proof_only(History()),
 }
 
 // The card starts erased, as flash does, with every bit set.
 pub fn SimulatedCard.new(take design: Design) -> SimulatedCard {
+  claim result.history().readings.is_empty()
+
   var defective = BitSet()
   for defect in design.defects {
     _ = defective.add_range(defect.cells.first, defect.cells.end)
@@ -61,21 +64,24 @@ pub fn SimulatedCard.new(take design: Design) -> SimulatedCard {
 
 pub SimulatedCard is Card {
   fn claimed_blocks(self) -> BlockCount { @design.claimed }
+  spec fn history(self) -> History { @past }
 
   fn write(edit self, address: Address, contents: Block) {
+    @past = proof_only(@past.after_write(address, contents))
     cell = @cell_of(address) else return
     size = if @defective.has(cell) { @begin_flawed_write(cell) } else { block_size }
     @cells[cell][..size].copy_from(contents[..size])
   }
 
   fn read(edit self, address: Address, edit contents: Block) {
-    cell = @cell_of(address) else {
+    if @cell_of(address) is some(cell) {
+      contents.copy_from(@cells[cell])
+      if @defective.has(cell) { @spoil_read(cell, edit contents) }
+    } else {
       contents.fill(0)
-      return
     }
 
-    contents.copy_from(@cells[cell])
-    if @defective.has(cell) { @spoil_read(cell, edit contents) }
+    @past = proof_only(@past.after_read(address, contents))
   }
 }
 

@@ -14,6 +14,10 @@ pub fn recommend(findings: Findings, claimed: BlockCount) -> Span? {
     }
   }
 
+  claim if result is some(stretch) {
+    every address in stretch.first..stretch.end { not findings.has_failed(address) }
+  }
+
   // It has no two addresses that were seen to share storage.
   claim if result is some(stretch) {
     every found_at: Address, meant_for: Address {
@@ -27,6 +31,20 @@ pub fn recommend(findings: Findings, claimed: BlockCount) -> Span? {
   claim every other: Span {
     if other.end <= claimed and findings.runs.all(run => not run.span.overlaps(other)) {
       is_at_least(result, other)
+    }
+  }
+
+  claim every other: Span {
+    if other.end <= claimed
+        and every address in other.first..other.end { not findings.has_failed(address) } {
+      is_at_least(result, other)
+    }
+  }
+
+  // Two spans that overlap both have the later of their starts.
+  prove every other: Span {
+    every run in findings.runs {
+      if run.span.overlaps(other) { findings.has_failed(max(run.span.first, other.first)) }
     }
   }
 

@@ -1,9 +1,11 @@
 // Tests a whole card.
-import ./block { Label, Pass, block_size }
-import ./card { Card }
+part survey_proof
+
+import ./block { Block, Label, Pass, block_size }
+import ./card { Card, History }
 import ./diagnosis
 import ./findings { Findings }
-import ./span { BlockCount, Span }
+import ./span { Address, BlockCount, Span }
 import ./stretch
 import ./suspects { Suspects }
 
@@ -14,19 +16,59 @@ pub data Plan { passes: PassCount = 2, seed: u64 = 1 }
 pub data Outcome { claimed: BlockCount, findings: Findings, stretch: Span? }
 
 pub fn run(edit card: any Card, plan: Plan) -> Outcome {
+  proved require card.history().readings.is_empty()
+  claim result.claimed == (old card).claimed_blocks()
   claim result.stretch == stretch.recommend(result.findings, result.claimed)
+
+  // In each pass, every address is read while every address has that pass's block written to it.
+  claim every pass in 1..plan.passes + 1 {
+    had_pass(card.history(), [Span { first: 0, end: result.claimed }], pass, plan.seed)
+  }
+
+  // A block has failed if any read of it differed from what was written there, and only then.
+  claim every address: Address {
+    result.findings.has_failed(address) == card.history().was_wrong_at(address)
+  }
+
+  // The stretch is on the card, and no read in it was wrong. No longer stretch is like that.
+  claim if result.stretch is some(best) {
+    best.end <= result.claimed and is_sound(best, card.history())
+  }
+
+  claim every other: Span {
+    if other.end <= result.claimed and is_sound(other, card.history()) {
+      result.stretch is some(best) and best.end - best.first >= other.end - other.first
+    }
+  }
+
+  // An intact block at the wrong address is on record, with the address that it was meant for.
+  claim has_strays(result.findings, card.history())
 
   claimed = card.claimed_blocks()
   whole_card = [Span { first: 0, end: claimed }]
   var findings = Findings(), suspects = Suspects(), retest = Suspects()
-  for pass in 1..=plan.passes {
+  for pass in 1..plan.passes + 1 {
+    invariant every a: Address { state(card, findings, suspects).agrees_at(a) }
+    invariant has_strays(findings, card.history())
+    invariant every done in 1..pass { had_pass(card.history(), whole_card, done, plan.seed) }
+
+    spec before = card.history()
     run_pass(edit card, whole_card, pass, plan.seed, edit findings, edit suspects)
+    proof passes_are_kept(before, card.history())
   }
 
   // The retest takes the next whole pair of passes.
   last_used = plan.passes.round_up(2)
   for pass in [last_used + 1, last_used + 2] {
+    invariant every a: Address { state(card, findings, suspects).agrees_at(a) }
+    invariant has_strays(findings, card.history())
+    invariant every done in 1..plan.passes + 1 {
+      had_pass(card.history(), whole_card, done, plan.seed)
+    }
+
+    spec before = card.history()
     run_pass(edit card, suspects.spans(), pass, plan.seed, edit findings, edit retest)
+    proof passes_are_kept(before, card.history())
   }
 
   suspects.settle(retest, edit findings)
@@ -34,8 +76,6 @@ pub fn run(edit card: any Card, plan: Plan) -> Outcome {
 }
 
 // Every block is written before any is read, or two addresses that share storage would both pass.
-// Writing goes from the top down, so that the lowest of those is the one that keeps its data. A
-// card that wraps is then sound from block 0, where its partition table has to go.
 fn run_pass(
   edit card: any Card,
   spans: [Span],
@@ -44,22 +84,118 @@ fn run_pass(
   edit findings: Findings,
   edit suspects: Suspects,
 ) {
-  for span in reverse spans {
+  spec start = state(old card, old findings, old suspects)
+  claim follows(start, state(card, findings, suspects), spans)
+  claim had_pass(card.history(), spans, pass, seed)
+
+  fill(edit card, spans, pass, seed)
+  spec written = card.history().written
+  var found = [u8(0); block_size]
+  for done, span in spans {
+    invariant identical(card.history().written, written)
+    invariant follows(start, state(card, findings, suspects), spans)
+    invariant every a: Address {
+      if covers(spans[..done], a) { was_read(card.history(), a, written) }
+    }
+
+    for address in span.first..span.end {
+      invariant identical(card.history().written, written)
+      invariant follows(start, state(card, findings, suspects), spans)
+      invariant every a: Address {
+        if covers(spans[..done], a) or span.first <= a < address {
+          was_read(card.history(), a, written)
+        }
+      }
+
+      spec before = state(card, findings, suspects)
+      prove covers(spans, address)
+      check(edit card, Label { address, pass, seed }, edit found, edit findings, edit suspects)
+      proof follows_on(start, before, state(card, findings, suspects), spans, address)
+      proof reads_are_kept(before.history, card.history())
+    }
+  }
+}
+
+// Writing goes from the top down, so that of two addresses that share storage, the lower keeps its
+// data. A card that wraps is then sound from block 0, where its partition table has to go.
+fn fill(edit card: any Card, spans: [Span], pass: Pass, seed: u64) {
+  claim is_filled(card.history().written, spans, pass, seed)
+  claim identical(card.history().readings, (old card).history().readings)
+
+  for left, span in reverse spans {
+    invariant identical(card.history().readings, (old card).history().readings)
+    invariant is_filled(card.history().written, spans[left..], pass, seed)
+
     for address in reverse span.first..span.end {
+      invariant identical(card.history().readings, (old card).history().readings)
+      invariant is_filled(card.history().written, spans[left + 1..], pass, seed)
+      invariant every a in address..span.end {
+        holds(card.history().written, Label { address: a, pass, seed })
+      }
+
       card.write(address, block.build(Label { address, pass, seed }))
     }
   }
+}
 
-  var found = [u8(0); block_size]
-  for span in spans {
-    for address in span.first..span.end {
-      card.read(address, edit found)
-      fault = diagnosis.diagnose(found, Label { address, pass, seed }) else continue
-      if fault is :flipped(bits) {
-        suspects.add(address, bits)
-      } else {
-        findings.record(address, fault)
+// Reads one block into `found`, and notes what's wrong with it.
+fn check(
+  edit card: any Card,
+  expected: Label,
+  edit found: Block,
+  edit findings: Findings,
+  edit suspects: Suspects,
+) {
+  proved require holds(card.history().written, expected)
+  spec start = state(old card, old findings, old suspects)
+  claim identical(card.history(), start.history.after_read(expected.address, found))
+  claim follows(start, state(card, findings, suspects), [Span.single(expected.address)])
+
+  card.read(expected.address, edit found)
+  fault = diagnosis.diagnose(found, expected) else return
+  if fault is :flipped(bits) {
+    suspects.add(expected.address, bits)
+  } else {
+    findings.record(expected.address, fault)
+  }
+}
+
+// These are the terms of the claims on `run`.
+
+spec fn is_sound(span: Span, history: History) -> Bool {
+  every address in span.first..span.end { not history.was_wrong_at(address) }
+}
+
+spec fn has_strays(findings: Findings, history: History) -> Bool {
+  opaque
+  every reading in history.readings {
+    if block.identify(reading.found) is some(label) and label.address != reading.address {
+      findings.shows(reading.address, :misplaced(label.address))
+    }
+  }
+}
+
+spec fn had_pass(history: History, spans: [Span], pass: Pass, seed: u64) -> Bool {
+  opaque
+  every address: Address {
+    if covers(spans, address) {
+      any reading in history.readings {
+        reading.address == address and is_filled(reading.written, spans, pass, seed)
       }
     }
   }
+}
+
+spec fn is_filled(written: SpecMap<Address, Block>, spans: [Span], pass: Pass, seed: u64) -> Bool {
+  every address: Address {
+    if covers(spans, address) { holds(written, Label { address, pass, seed }) }
+  }
+}
+
+spec fn holds(written: SpecMap<Address, Block>, label: Label) -> Bool {
+  written.get(label.address) == block.build(label)
+}
+
+spec fn covers(spans: [Span], address: Address) -> Bool {
+  any span in spans { span.has(address) }
 }

@@ -1,6 +1,6 @@
 import random
 import ./block { Block, block_size }
-import ./card { Card }
+import ./card { Card, History }
 import ./cards { Sample, paired_flaws }
 import ./diagnosis { Fault, WrongBit }
 import ./findings { Run }
@@ -124,6 +124,7 @@ type Witness {
 
 Witness is Card {
   fn claimed_blocks(self) -> BlockCount { @inner.claimed_blocks() }
+  spec fn history(self) -> History { @inner.history() }
 
   fn write(edit self, address: Address, contents: Block) {
     @inner.write(address, contents)
