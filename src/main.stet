@@ -6,10 +6,16 @@ import unix { Machine }
 import ./block { block_size }
 import ./options { Options }
 import ./report
-import ./simulator { SimulatedCard }
-import ./survey
+import ./simulator { Design, SimulatedCard }
+import ./span { Address, Span }
+import ./survey { Outcome, Plan }
 
 fn main() -> u8 {
+  // Unless the report is lost, a card that was tested exits with 1 if it has findings, or else 0.
+  claim every test_card(_, _) returned outcome {
+    result == 3 or result == if outcome.findings.runs.is_empty() { 0 } else { 1 }
+  }
+
   options = cli.read<Options>("cardtruth") catch e { return cli.report(e) }
   design = options.design() catch e {
     return cli.report(
@@ -26,11 +32,20 @@ fn main() -> u8 {
     return io.report(2, "cardtruth: the card's real size has to fit in memory, and {free} is free")
   }
 
-  var card = SimulatedCard(design)
-  outcome = survey.run(edit card, options.plan())
+  outcome = test_card(design, options.plan())
   io.write_stdout(report.render(options.plan(), outcome)) catch e {
     return io.report(3, "cardtruth: the report was lost: {e}")
   }
 
   if outcome.findings.runs.is_empty() { 0 } else { 1 }
+}
+
+fn test_card(design: Design, plan: Plan) -> Outcome {
+  // A healthy card is never faulted, and all of it is recommended.
+  claim if design.is_healthy() {
+    result.findings.runs.is_empty() and result.stretch == Span { first: 0, end: design.claimed }
+  }
+
+  var card = SimulatedCard(design)
+  survey.run(edit card, plan)
 }

@@ -40,8 +40,10 @@ pub data Design {
   defects: List<Defect> = [],
 } where real <= claimed and defects.all(defect => defect.fits(real))
 
+pub spec fn Design.is_healthy(self) -> Bool { @real == @claimed and @defects.is_empty() }
+
 pub type SimulatedCard {
-  design: Design,
+  pub readonly design: Design,
   cells: List<Block>,
   defective: BitSet,           // This spares the other cells a search of the defects.
   written: BitSet = BitSet(),  // This and `was_read` only track defective cells.
@@ -49,10 +51,20 @@ pub type SimulatedCard {
   noise_state: u64 = 0,
   past: ProofOnly<History> = proof_only(History()),
 }
+  // A healthy card holds what was last written to each address, and has never read wrong.
+  claim if @design.is_healthy() {
+    every address: Address {
+      if @past.written.get(address) is some(contents) { @cells.get(address) == contents }
+    }
+  }
+
+  claim if @design.is_healthy() {
+    every reading in @past.readings { not reading.is_wrong() }
+  }
 
 // The card starts erased, as flash does, with every bit set.
 pub fn SimulatedCard.new(take design: Design) -> SimulatedCard {
-  claim result.history().readings.is_empty()
+  claim result.design == design and result.history().readings.is_empty()
 
   var defective = BitSet()
   for defect in design.defects {
@@ -67,10 +79,12 @@ pub SimulatedCard is Card {
   spec fn history(self) -> History { @past }
 
   fn write(edit self, address: Address, contents: Block) {
+    if @cell_of(address) is some(cell) {
+      size = if @defective.has(cell) { @begin_flawed_write(cell) } else { block_size }
+      @cells[cell][..size].copy_from(contents[..size])
+    }
+
     @past = proof_only(@past.after_write(address, contents))
-    cell = @cell_of(address) else return
-    size = if @defective.has(cell) { @begin_flawed_write(cell) } else { block_size }
-    @cells[cell][..size].copy_from(contents[..size])
   }
 
   fn read(edit self, address: Address, edit contents: Block) {
