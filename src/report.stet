@@ -4,14 +4,14 @@ import ./block { block_size, sectors_per_block }
 import ./diagnosis { Fault, WrongBit }
 import ./findings { Run }
 import ./pattern { Pattern }
-import ./span { Span, count_covered }
+import ./span { Span }
 import ./survey { Outcome, Plan }
 
 pub fn render(plan: Plan, outcome: Outcome) -> Text {
   var text = "Tested {amount(outcome.claimed)} in {plan.passes} passes, with seed {plan.seed}.\n"
   runs = outcome.findings.runs
   if pattern.recognize(runs, outcome.claimed) is some(found) {
-    text.add("FAULTY: {amount(count_covered(runs.map(run => run.span)))} failed.\n")
+    text.add("FAULTY: {amount(outcome.findings.count_failed())} failed.\n")
     text.add("Pattern: {describe(found)}.\n")
     text.add("\nFailed blocks:\n{table_of(runs)}")
   } else {

@@ -32,14 +32,42 @@ pub Span is Shown, FromText {
 
 fn parse_address(text: Str) -> Address? { Address.of(try text.parse_digits(10)) }
 
+pub spec fn covers(spans: [Span], address: Int) -> Bool {
+  any span in spans { span.has(address) }
+}
+
+// How many of the addresses from `first` up to `end` are in a span.
+pub spec fn covered_in(spans: [Span], first: Int, end: Int) -> Int {
+  range_list(first, end).count(address => covers(spans, address))
+}
+
 // Counts an address once, however many of the spans have it.
 pub fn count_covered(spans: [Span]) -> Int {
+  claim result == covered_in(spans, 0, max_blocks)
+
   var count = 0, counted_to = 0
-  for span in spans.sorted_by(span => span.first) {
+  in_order = spans.sorted_by(span => span.first)
+  for done, span in in_order {
+    invariant 0 <= counted_to <= max_blocks and count == covered_in(spans, 0, counted_to)
+    invariant every earlier in in_order[..done] { earlier.end <= counted_to }
+
     if span.end <= counted_to { continue }
-    count += span.end - max(span.first, counted_to)
+    from = max(span.first, counted_to)
+    prove every a in counted_to..from { not covers(spans, a) }
+    prove every a in from..span.end { covers(spans, a) }
+    proof count_on(spans, counted_to, from, span.end)
+    count += span.end - from
     counted_to = span.end
   }
 
+  proof count_on(spans, counted_to, max_blocks, max_blocks)
   count
+}
+
+// A gap adds nothing to the count, and the covered addresses after it add one each.
+proof fn count_on(spans: [Span], gap: Int, first: Int, end: Int) {
+  require 0 <= gap <= first <= end
+  require every address in gap..first { not covers(spans, address) }
+  require every address in first..end { covers(spans, address) }
+  claim covered_in(spans, 0, end) == covered_in(spans, 0, gap) + end - first
 }

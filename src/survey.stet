@@ -5,7 +5,7 @@ import ./block { Block, Label, Pass, block_size }
 import ./card { Card, History }
 import ./diagnosis
 import ./findings { Findings }
-import ./span { Address, BlockCount, Span }
+import ./span { Address, BlockCount, Span, covers }
 import ./stretch
 import ./suspects { Suspects }
 
@@ -194,8 +194,4 @@ spec fn is_filled(written: SpecMap<Address, Block>, spans: [Span], pass: Pass, s
 
 spec fn holds(written: SpecMap<Address, Block>, label: Label) -> Bool {
   written.get(label.address) == block.build(label)
-}
-
-spec fn covers(spans: [Span], address: Address) -> Bool {
-  any span in spans { span.has(address) }
 }
