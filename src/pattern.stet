@@ -1,7 +1,8 @@
 // Sums up a card's findings as one pattern. It's only a summary: the recommended stretch doesn't
 // depend on it.
+import ./diagnosis { Fault }
 import ./findings { Run }
-import ./span { Address, BlockCount, Span, count_covered }
+import ./span { Address, BlockCount, Span, count_covered, covers, max_blocks }
 
 // Each number is an address from which every block failed, and so a limit on what the card holds.
 pub type Pattern =
@@ -14,6 +15,9 @@ pub type Pattern =
 // Returns none for a healthy card.
 pub fn recognize(runs: [Run], claimed: BlockCount) -> Pattern? {
   claim (result is none) == runs.is_empty()
+  claim if result is some(found) and every run in runs { run.span.end <= claimed } {
+    is_true(found, runs, claimed)
+  }
 
   if runs.is_empty() { return none }
   failed_from = start_of_failed_tail(runs, claimed)
@@ -32,10 +36,56 @@ pub fn recognize(runs: [Run], claimed: BlockCount) -> Pattern? {
   :fails_from(failed_from)
 }
 
+// What each pattern tells the card's owner.
+spec fn is_true(found: Pattern, runs: [Run], claimed: BlockCount) -> Bool {
+  match found {
+    :wraps(length) => all_failed(runs, length, claimed) and mostly_wraps(runs, length, claimed)
+    :repeats(first) => first > 0 and all_show(runs, first, claimed, :misplaced(first - 1))
+    :discards(first) => all_show(runs, first, claimed, :lost)
+    :fails_from(first) =>
+      first + 2 <= claimed and all_failed(runs, first, claimed) and not has_failed(runs, first - 1)
+    :scattered => not all_failed(runs, claimed - 2, claimed)
+  }
+}
+
+spec fn has_failed(runs: [Run], address: Int) -> Bool {
+  any run in runs { run.span.has(address) }
+}
+
+spec fn all_failed(runs: [Run], first: Int, end: Int) -> Bool {
+  every address in first..end { has_failed(runs, address) }
+}
+
+spec fn all_show(runs: [Run], first: Address, end: BlockCount, fault: Fault) -> Bool {
+  first < end and every address in first..end {
+    any run in runs { run.shows(address, fault) }
+  }
+}
+
+// Whether the address is past the first lap, and held the data meant for its place in that lap.
+spec fn has_wrapped(runs: [Run], address: Int, length: BlockCount) -> Bool {
+  length <= address < max_blocks
+    and any run in runs { run.shows(address, :misplaced(address % length)) }
+}
+
+spec fn mostly_wraps(runs: [Run], length: BlockCount, claimed: BlockCount) -> Bool {
+  length < claimed
+    and 2 * range_list(0, max_blocks).count(address => has_wrapped(runs, address, length))
+      > claimed - length
+}
+
 // Returns the address after the last sound block, or 0 if there's none.
 fn start_of_failed_tail(runs: [Run], claimed: BlockCount) -> Int {
+  claim 0 <= result <= claimed
+    and all_failed(runs, result, claimed)
+    and not has_failed(runs, result - 1)
+
   var start = Int(claimed)
-  for span in runs.map(run => run.span).sorted_by(span => -span.end) {
+  spans = runs.map(run => run.span).sorted_by(span => -span.end)
+  for done, span in spans {
+    invariant 0 <= start <= claimed and all_failed(runs, start, claimed)
+    invariant every earlier in spans[..done] { earlier.first >= start or earlier.end < start }
+
     if span.end >= start { start = min(start, span.first) }
   }
 
@@ -45,26 +95,49 @@ fn start_of_failed_tail(runs: [Run], claimed: BlockCount) -> Int {
 // Takes the shortest distance that a block moved and that explains most addresses from there on. It
 // needn't explain all, since a bad cell hides the wrap at each address that leads to it.
 fn wrap_length(runs: [Run], failed_from: Int, claimed: BlockCount) -> BlockCount? {
+  claim if result is some(length) and every run in runs { run.span.end <= claimed } {
+    length >= failed_from and mostly_wraps(runs, length, claimed)
+  }
+
   // The first lap has every block that was sound, and every one whose data turned up further on.
   var least = failed_from
   for run in runs {
+    invariant least >= failed_from
+
     if distance_moved(run) is some(distance) {
       least = max(least, run.span.first - distance + run.period)
     }
   }
 
   distances = runs.filter_map(run => distance_moved(run)).filter(distance => distance >= least)
+  spec is_on_card = every run in runs { run.span.end <= claimed }
+  prove if is_on_card {
+    every distance in distances { distance < claimed }
+  }
+
   shortest = try distances.min()
 
   // An alias can make the shortest misleading. But twice that may be the second of a million laps.
   var lengths = distances.filter(distance => distance < 2 * shortest).sorted()
+  prove every length in lengths { distances.has(length) }
   lengths.dedup()
+  prove every length in lengths { distances.has(length) }
   for length in lengths {
-    explained = count_covered(runs.filter_map(run => wrapped_part(run, length)))
-    if 2 * explained > claimed - length { return length }
+    if 2 * count_wrapped(runs, length) > claimed - length { return length }
   }
 
   none
+}
+
+fn count_wrapped(runs: [Run], length: BlockCount) -> Int {
+  claim result <= range_list(0, max_blocks).count(address => has_wrapped(runs, address, length))
+
+  parts = runs.filter_map(run => wrapped_part(run, length))
+  prove every address in 0..max_blocks {
+    if covers(parts, address) { has_wrapped(runs, address, length) }
+  }
+
+  count_covered(parts)
 }
 
 // How far the run is above where its blocks were meant to be, or none if it isn't above.
@@ -75,6 +148,12 @@ fn distance_moved(run: Run) -> BlockCount? {
 
 // The blocks at the start of the run that hold what they would if addresses wrapped at `length`.
 fn wrapped_part(run: Run, length: BlockCount) -> Span? {
+  claim if result is some(start) {
+    every address in start.first..start.end {
+      address >= length and run.shows(address, :misplaced(address % length))
+    }
+  }
+
   :misplaced(source) = run.fault else return none
   first = run.span.first
   if first < length or source != first % length or source + run.period > length { return none }
