@@ -119,8 +119,6 @@ fn wrong_bits(found: Block, original: Block) -> List<WrongBit> {
     word = found.load_le64(at)
     var differences = word ^ original.load_le64(at)
     while differences != 0 {
-      invariant if bits.is_empty() { differences == word ^ original.load_le64(at) }
-
       bit = differences.trailing_zeros()
       bits.push(WrongBit { position: at * 8 + bit, reads_one: (word >> bit) & 1 == 1 })
       differences &= differences - 1

@@ -1,7 +1,7 @@
 // Every fault that a test has seen, kept as runs of addresses, so that a fake card's millions of
 // failed blocks take one entry.
 import ./diagnosis { Fault }
-import ./span { Address, BlockCount, Span, count_covered, covers, max_blocks }
+import ./span { Address, BlockCount, Span, count_covered, max_blocks }
 
 // Neighbors that share a fault. If they're misplaced, `fault` is the first one's. They then hold
 // the blocks meant for `period` addresses in a row, over and over.
@@ -55,9 +55,7 @@ pub fn Findings.count_failed(self) -> Int {
   // Each failed block counts once, however many ways it failed.
   claim result == range_list(0, max_blocks).count(address => @has_failed(address))
 
-  spans = @runs.map(run => run.span)
-  proof count_same(range_list(0, max_blocks), a => covers(spans, a), a => @has_failed(a))
-  count_covered(spans)
+  count_covered(@runs.map(run => run.span))
 }
 
 // Faults can come in any order, but it's only fast if they come in a few sweeps.

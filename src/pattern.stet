@@ -2,7 +2,7 @@
 // depend on it.
 import ./diagnosis { Fault }
 import ./findings { Run }
-import ./span { Address, BlockCount, Span, count_covered, covers, max_blocks }
+import ./span { Address, BlockCount, Span, count_covered, max_blocks }
 
 // Each number is an address from which every block failed, and so a limit on what the card holds.
 pub type Pattern =
@@ -83,7 +83,6 @@ fn start_of_failed_tail(runs: [Run], claimed: BlockCount) -> Int {
   var start = Int(claimed)
   spans = runs.map(run => run.span).sorted_by(span => -span.end)
   for done, span in spans {
-    invariant 0 <= start <= claimed and all_failed(runs, start, claimed)
     invariant every earlier in spans[..done] { earlier.first >= start or earlier.end < start }
 
     if span.end >= start { start = min(start, span.first) }
@@ -119,7 +118,6 @@ fn wrap_length(runs: [Run], failed_from: Int, claimed: BlockCount) -> BlockCount
 
   // An alias can make the shortest misleading. But twice that may be the second of a million laps.
   var lengths = distances.filter(distance => distance < 2 * shortest).sorted()
-  prove every length in lengths { distances.has(length) }
   lengths.dedup()
   prove every length in lengths { distances.has(length) }
   for length in lengths {
@@ -132,12 +130,7 @@ fn wrap_length(runs: [Run], failed_from: Int, claimed: BlockCount) -> BlockCount
 fn count_wrapped(runs: [Run], length: BlockCount) -> Int {
   claim result <= range_list(0, max_blocks).count(address => has_wrapped(runs, address, length))
 
-  parts = runs.filter_map(run => wrapped_part(run, length))
-  prove every address in 0..max_blocks {
-    if covers(parts, address) { has_wrapped(runs, address, length) }
-  }
-
-  count_covered(parts)
+  count_covered(runs.filter_map(run => wrapped_part(run, length)))
 }
 
 // How far the run is above where its blocks were meant to be, or none if it isn't above.

@@ -53,8 +53,6 @@ pub fn count_covered(spans: [Span]) -> Int {
 
     if span.end <= counted_to { continue }
     from = max(span.first, counted_to)
-    prove every a in counted_to..from { not covers(spans, a) }
-    prove every a in from..span.end { covers(spans, a) }
     proof count_on(spans, counted_to, from, span.end)
     count += span.end - from
     counted_to = span.end

@@ -48,13 +48,11 @@ pub fn run(edit card: any Card, plan: Plan) -> Outcome {
   whole_card = [Span { first: 0, end: claimed }]
   var findings = Findings(), suspects = Suspects(), retest = Suspects()
   for pass in 1..plan.passes + 1 {
+    // Until the retest settles it, a block that read wrong has either failed or is a suspect.
     invariant every a: Address { state(card, findings, suspects).agrees_at(a) }
-    invariant has_strays(findings, card.history())
     invariant every done in 1..pass { had_pass(card.history(), whole_card, done, plan.seed) }
 
-    spec before = card.history()
     run_pass(edit card, whole_card, pass, plan.seed, edit findings, edit suspects)
-    proof passes_are_kept(before, card.history())
   }
 
   // The retest takes the next whole pair of passes.
@@ -62,9 +60,6 @@ pub fn run(edit card: any Card, plan: Plan) -> Outcome {
   for pass in [last_used + 1, last_used + 2] {
     invariant every a: Address { state(card, findings, suspects).agrees_at(a) }
     invariant has_strays(findings, card.history())
-    invariant every done in 1..plan.passes + 1 {
-      had_pass(card.history(), whole_card, done, plan.seed)
-    }
 
     spec before = card.history()
     run_pass(edit card, suspects.spans(), pass, plan.seed, edit findings, edit retest)
@@ -94,9 +89,6 @@ fn run_pass(
   for done, span in spans {
     invariant identical(card.history().written, written)
     invariant follows(start, state(card, findings, suspects), spans)
-    invariant every a: Address {
-      if covers(spans[..done], a) { was_read(card.history(), a, written) }
-    }
 
     for address in span.first..span.end {
       invariant identical(card.history().written, written)
@@ -107,11 +99,7 @@ fn run_pass(
         }
       }
 
-      spec before = state(card, findings, suspects)
-      prove covers(spans, address)
       check(edit card, Label { address, pass, seed }, edit found, edit findings, edit suspects)
-      proof follows_on(start, before, state(card, findings, suspects), spans, address)
-      proof reads_are_kept(before.history, card.history())
     }
   }
 }
@@ -123,9 +111,6 @@ fn fill(edit card: any Card, spans: [Span], pass: Pass, seed: u64) {
   claim identical(card.history().readings, (old card).history().readings)
 
   for left, span in reverse spans {
-    invariant identical(card.history().readings, (old card).history().readings)
-    invariant is_filled(card.history().written, spans[left..], pass, seed)
-
     for address in reverse span.first..span.end {
       invariant identical(card.history().readings, (old card).history().readings)
       invariant is_filled(card.history().written, spans[left + 1..], pass, seed)

@@ -35,19 +35,6 @@ spec fn follows(was: State, now: State, spans: [Span]) -> Bool {
     }
 }
 
-proof fn follows_on(first: State, second: State, third: State, spans: [Span], address: Address) {
-  require follows(first, second, spans), covers(spans, address)
-  require follows(second, third, [Span.single(address)])
-  claim follows(first, third, spans)
-}
-
-proof fn reads_are_kept(was: History, now: History) {
-  require was.readings.is_prefix_of(now.readings)
-  claim every a: Address {
-    if was_read(was, a, was.written) { was_read(now, a, was.written) }
-  }
-}
-
 proof fn passes_are_kept(was: History, now: History) {
   require was.readings.is_prefix_of(now.readings)
   claim every span: Span, pass: Pass, seed: u64 {
