@@ -16,6 +16,9 @@ fn main() -> u8 {
     result == 3 or result == if outcome.findings.runs.is_empty() { 0 } else { 1 }
   }
 
+  // It only skips the test if it exits with 2, or reading the command line ended the run.
+  claim test_card called or result == 2 or cli.read<Options> failed _
+
   options = cli.read<Options>("cardtruth") catch e { return cli.report(e) }
   design = options.design() catch e {
     return cli.report(
