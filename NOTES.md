@@ -16,6 +16,7 @@
    store there, I get back.
 5. No stretch that tested sound is longer than the recommended one.
 6. Stale data, wrapped addresses, torn blocks and stuck bits are each called by their own name.
+7. The pattern that's named is true of the card.
 
 ## Other rules
 - K, M, G and T are powers of 1,024, with or without a B, and a size is a whole number of blocks.
@@ -30,4 +31,7 @@
 - A block is garbled if a sector has over an eighth of its bits wrong, or can't be traced to a write.
 - The pattern is a wrap only if most addresses past the wrap hold the data meant for their place in
   the first lap. That lap has every sound block, and every one whose data was found further on.
+- A fake that has other flaws too may only be said to fail from some block on.
+- Where flaws overlap, the first `--alias` and the fewest `--torn` sectors win, and `--stuck-high`
+  outranks `--stuck-low`.
 - The report lists every finding, however many lines that takes.

@@ -41,17 +41,39 @@ The card's real size has to fit in memory, but its claimed size needn't. On one 
 healthy 8G card took 9 seconds, and a 64G card that holds 4G took 27.
 
 ## What's proved
+Of a whole test, for any card that the simulator can be, and any passes and seed:
+- In each pass, every address is read while that pass's block is the last one written to every
+  address.
+- A block has failed if any read of it differed from what was last written there, and only then.
+  That includes a block with wrong bits, whatever its retest shows.
+- A healthy card is never faulted, and all of it is recommended.
+- An intact block that's read at the wrong address is on record, with the address it was meant for.
+- The recommended stretch is on the card, had no wrong read, and has no two addresses recorded as
+  sharing storage. No longer stretch was free of wrong reads.
+- Once a card is tested, the exit code is 1 if a block failed and 0 if none did, or else 3.
+
+Of the parts:
 - A block that reads back unchanged is never diagnosed as faulty, and any other always is.
-- Every block that's written passes its own seal and gives back its own label. An intact block at
-  the wrong address is diagnosed with the address that it was meant for.
+- Every block that's written passes its own seal and gives back its own label.
 - Packing faults into ranges loses none, changes none and makes none up.
-- The recommended stretch has no address with a recorded fault, and no two addresses recorded as
-  sharing storage. No longer stretch is free of recorded faults.
+- The count of failed blocks has each of them once.
+- The pattern is true of the findings. For a wrap, every block past it failed, and most held the
+  data meant for their place in the first lap.
+
+The proofs start from the card's design, and stop at the findings, the count, the pattern and the
+stretch. They cover runs that finish, and don't rule out a panic or running out of memory. That no
+finding lies past the end of the card is checked on every run.
 
 ## What's only tested
-- That the passes write and read every address, and record each fault that's diagnosed. On generated
-  cards, the outcome is compared with that of a witness that copies every block, and random data is
-  stored in the recommended stretch and read back.
-- Telling stale, torn, stuck, flipped, lost and garbled blocks apart, and naming the pattern.
-- That a pair of passes sets every bit both ways, and that a wrong bit breaks the seal.
-- The simulator, the command line and the printed report.
+On generated cards, which claim up to 240 blocks and have ranges of flaws that overlap, and on every
+pair of kinds of flaw:
+- What each fault is called, which bits are listed, and the retest that tells stuck from flipped.
+  They're compared with a model that predicts them from the card's design (src/model.tests).
+- The command line, the simulator's flaws and the printed report. The report is read back, and its
+  count, ranges, sources, pattern, stretch and byte offset are compared with that model's.
+- That the pattern is true of the card itself, and that a wrap, a repeat or a discard is named
+  unless other flaws hide it.
+
+On generated cards alone, random data is stored in the recommended stretch and read back. Other
+tests check that a pair of passes sets every bit both ways, that a wrong bit breaks the seal, and
+that exit code 3 goes with a lost report. A few fixed cards are larger, up to 8G.
