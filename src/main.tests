@@ -170,3 +170,18 @@ test "the report is right for a card that wraps hundreds of times" with scenario
   ]
   with_tool(() => check_report(Design { claimed: 2_000, real: 7, defects }, Plan { passes: 3 }))
 }
+
+test "a stuck bit in a label doesn't hide a torn or a misplaced block" with scenarios {
+  with_tool(() => {
+    torn = run_command("64K --torn 5=3 --stuck-low 5=32512")
+    expect torn.stdout.lines()[5] == "  5  torn       has 3 of 8 sectors from the latest write"
+    expect not torn.stdout.contains("garbled")
+
+    wrapped = run_command("64K --real 16K --stuck-low 0-3=64 --stuck-low 0-3=32512")
+    expect wrapped.stdout.lines()[5..8] == [
+      "  0-3   stuck      bit 64 stuck at 0, bit 32512 stuck at 0",
+      "  4-15  misplaced  holds the data meant for 0-3, over and over",
+      "",
+    ]
+  })
+}
