@@ -1,4 +1,5 @@
 // Generated cards, for the tests of several modules.
+import ./block { Position }
 import ./simulator { Beyond, Defect, Design, Flaw }
 import ./span { Span }
 import ./survey { Plan }
@@ -33,6 +34,25 @@ pub fn Sample.design(self) -> Design {
   Design { claimed: @real + (@extra else 0), real: @real, beyond: @beyond, defects }
 }
 
+// Moves every wrong bit into one of the two labels, where few would fall by chance.
+pub fn Sample.aimed_at_labels(self) -> Sample {
+  flaws = @flaws.map(((start, length, flaw)) => {
+    aimed: Flaw = match flaw {
+      :stuck(position, is_one) => :stuck(label_bit(position), is_one)
+      :flip(position) => :flip(label_bit(position))
+      else => flaw
+    }
+
+    (start, length, aimed)
+  })
+
+  Sample { ..self, flaws }
+}
+
+fn label_bit(position: Position) -> Position {
+  (if position % 2 == 0 { 0 } else { 4056 * 8 }) + position / 2 % 256
+}
+
 // The wrong bits are in the first label, the pattern, the second label and the seal.
 const kinds: List<Flaw> = [
   :alias(0),
@@ -44,6 +64,7 @@ const kinds: List<Flaw> = [
   :stuck(64, true),
   :stuck(9000, false),
   :stuck(32512, true),
+  :stuck(32512, false),
   :flip(64),
   :flip(32767),
   :noise,

@@ -1,5 +1,6 @@
 import random
 import ./block { Block, Label, Position, block_size, build }
+import ./span { Address }
 
 const latest = Label { address: 5, pass: 3, seed: 9 }
 
@@ -56,6 +57,51 @@ test "a write that tore is told from whatever it was written over" {
   )
   expect diagnose(spliced(build(latest), before, sectors), latest) == :torn(sectors)
   expect diagnose(spliced(before, build(latest), sectors), latest) == :torn(8 - sectors)
+}
+
+type Sectors = Int where 0 <= it <= 8
+type WordBit = Int where 0 <= it < 64
+type Age = latest | previous | first
+
+// A block that the test wrote, here or at another address.
+data Write { elsewhere: Address?, age: Age }
+
+fn Write.label(self, expected: Label) -> Label {
+  pass = match @age {
+    :latest => expected.pass
+    :previous => max(expected.pass - 1, 1)
+    :first => 1
+  }
+
+  Label { address: @elsewhere else expected.address, pass, seed: expected.seed }
+}
+
+// Any bits of a label may be wrong, except that another block's address only has one.
+data LabelDamage { masks: [u64; 4], address_bit: WordBit }
+
+fn LabelDamage.spoil(self, edit found: Block, at: Size, is_own: Bool) {
+  for word, mask in @masks {
+    wrong = if word == 1 and not is_own { u64(1) << @address_bit } else { mask }
+    found.store_le64(at + 8 * word, found.load_le64(at + 8 * word) ^ wrong)
+  }
+}
+
+test "wrong bits in the labels don't change what a block is called" (
+  expected: Label,
+  head: (Write, LabelDamage),
+  tail: (Write, LabelDamage),
+  sectors: Sectors,
+) {
+  (first, last) = (head.0.label(expected), tail.0.label(expected))
+  var found = spliced(build(first), build(last), sectors)
+  fault = diagnose(found, expected) else return
+  head.1.spoil(edit found, 0, (if sectors > 0 { first } else { last }).address == expected.address)
+  tail.1.spoil(
+    edit found,
+    4056,
+    (if sectors < 8 { last } else { first }).address == expected.address,
+  )
+  expect fault is not :garbled and diagnose(found, expected) == fault
 }
 
 test "a mix with nothing of the latest write" {

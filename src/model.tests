@@ -142,7 +142,9 @@ fn Cell.fault(self, sectors: [Label], expected: Label, is_first_read: Bool) -> F
   if @flaws.has(:dead) { return :lost }
 
   bits = @wrong_bits(sectors, is_first_read)
-  if not sectors.all(label => label == expected or is_legible(label, sectors, bits)) {
+  if not sectors.all(
+    label => label.address == expected.address or is_legible(label, sectors, bits)
+  ) {
     return :garbled
   }
 
@@ -177,12 +179,12 @@ fn held(sectors: [Label], position: Position) -> Bool {
   (build(sectors[position / 4096])[position / 8] >> (position % 8)) & 1 == 1
 }
 
-// Another write can only be traced if its label can be read at one end of the block.
+// Another address's block can only be traced if one end has that address, give or take a bit.
 fn is_legible(label: Label, sectors: [Label], bits: [WrongBit]) -> Bool {
   if bits.is_empty() { return true }
-  [(0, 0), (7, 4056)].any(((sector, at)) => {
+  [(0, 8), (7, 4064)].any(((sector, at)) => {
     var found: Block = build(sectors[sector])
     for bit in bits { found[bit.position / 8] ^= u8(1) << (bit.position % 8) }
-    found[at..at + 32] == build(label)[at..at + 32]
+    (found.load_le64(at) ^ build(label).load_le64(at)).count_ones() <= 1
   })
 }

@@ -1,5 +1,5 @@
 import random
-import ./block { Block, block_size }
+import ./block { Block, Position, block_size }
 import ./card { Card, History }
 import ./cards { Sample, paired_flaws }
 import ./diagnosis { Fault, WrongBit }
@@ -220,13 +220,23 @@ fn is_true_of(design: Design, address: Address, fault: Fault) -> Bool {
     :torn(_) => flaws.any(flaw => flaw is :torn(_))
     :stuck(bits) => bits.all(bit => flaws.has(:stuck(bit.position, bit.reads_one)))
     :flipped(bits) => bits.all(bit => misreads.has(bit.position))
-    // A wrong bit in a label can hide where a block came from.
-    :garbled => flaws.has(:noise) or misreads.any(bit => bit / 8 is 0..=31 | 4056..=4087)
+    :garbled => flaws.has(:noise) or can_hide_source(design, cell, Set.of(misreads))
   }
+}
+
+// It takes two wrong bits in a label's address, in a cell that has other addresses' blocks.
+fn can_hide_source(design: Design, cell: Int, misreads: Set<Position>) -> Bool {
+  cells = List.filled_by(design.claimed, address => model.cell_of(design, address))
+  cells.count(other => other == cell) > 1
+    and [8, 4064].any(at => misreads.count(bit => at <= bit / 8 < at + 8) > 1)
 }
 
 test "each block's faults are called what the model calls them" (sample: Sample) {
   check_names(sample.design(), sample.plan())
+}
+
+test "faults keep their names when the wrong bits are in the labels" (sample: Sample) {
+  check_names(sample.aimed_at_labels().design(), sample.plan())
 }
 
 test "every pair of flaws is called what the model calls it" {
