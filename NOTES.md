@@ -29,6 +29,8 @@
 - A read gets one diagnosis, and where the data came from outranks wrong bits. So in a block that's
   also misplaced, stale, torn or lost, a stuck bit may be called flipped, or not be listed.
 - A block is garbled if a sector has over an eighth of its bits wrong, or can't be traced to a write.
+  Wrong bits in a label only prevent that for another address's block, and only if the address has
+  two or more wrong at each end that holds it.
 - The pattern is a wrap only if most addresses past the wrap hold the data meant for their place in
   the first lap. That lap has every sound block, and every one whose data was found further on.
 - A fake that has other flaws too may only be said to fail from some block on.

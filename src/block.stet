@@ -59,6 +59,21 @@ pub fn identify(block: Block) -> Label? {
 pub fn head_label(block: Block) -> Label? { load_label(block, 0) }
 pub fn tail_label(block: Block) -> Label? { load_label(block, tail_label_at) }
 
+// The addresses that a block from this pass may have been meant for, if the address in one of its
+// labels has at most one wrong bit. The rest of that label doesn't matter.
+pub fn possible_addresses(block: Block, pass: Pass) -> List<Address> {
+  var words = [0, tail_label_at].map(at => block.load_le64(at + 8) ^ inversion_of(pass))
+  words.dedup()
+  var addresses = words.filter_map(word => Address.of(word))
+  for bit in 0..64 {
+    for word in words {
+      if Address.of(word ^ (u64(1) << bit)) is some(address) { addresses.push(address) }
+    }
+  }
+
+  addresses
+}
+
 fn pair_of(pass: Pass) -> u64 { u64((pass - 1) / 2) }
 
 fn inversion_of(pass: Pass) -> u64 {

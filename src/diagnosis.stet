@@ -72,17 +72,22 @@ fn diagnose_damage(found: Block, expected: Label) -> Fault {
 
 // Returns each sector's origin, or none if one can't be traced.
 fn trace_sectors(found: Block, expected: Label) -> [Origin; sectors_per_block]? {
-  candidates = candidates_for(found, expected)
+  var candidates = candidates_for(found, expected)
   var origins = [Origin.blank; sectors_per_block]
   for sector in 0..sectors_per_block {
-    source = try candidates.first_where(candidate => resembles(found, candidate.contents, sector))
-    origins[sector] = source.origin
+    if candidates.first_where(known => resembles(found, known.contents, sector)) is some(source) {
+      origins[sector] = source.origin
+    } else {
+      source = try search_writes(found, expected, sector)
+      origins[sector] = source.origin
+      candidates.push(source)
+    }
   }
 
   origins
 }
 
-// A damaged label does no harm here, since no sector will resemble the block that it describes.
+// A damaged label can't mislead, since no sector will resemble the block that it describes.
 fn candidates_for(found: Block, expected: Label) -> List<Candidate> {
   var labels: List<Label> = [expected]
   if block.head_label(found) is some(label) { labels.push_unique(label) }
@@ -93,6 +98,26 @@ fn candidates_for(found: Block, expected: Label) -> List<Candidate> {
   candidates.push(Candidate { origin: :blank, contents: zeros })
   candidates.push(Candidate { origin: :blank, contents: ones })
   candidates
+}
+
+// Looks for the write that a sector came from, when no label gives it. A card that drops writes is
+// left with the previous pass's or the first's.
+fn search_writes(found: Block, expected: Label, sector: Size) -> Candidate? {
+  require sector < sectors_per_block
+
+  var passes: List<Pass> = [expected.pass, max(expected.pass - 1, 1), 1]
+  passes.dedup()
+  for pass in passes {
+    for address in [expected.address] + block.possible_addresses(found, pass) {
+      label = Label { address, pass, seed: expected.seed }
+      contents = block.build(label)
+      if resembles(found, contents, sector) {
+        return Candidate { origin: :written(label), contents }
+      }
+    }
+  }
+
+  none
 }
 
 simd fn resembles(found: Block, original: Block, sector: Size) -> Bool {
