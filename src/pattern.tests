@@ -87,3 +87,8 @@ test "an alias of any one block doesn't hide a wrap" {
   defects: List<Defect> = [defect(cell, cell + 1, :alias(each(0..8)))]
   expect pattern_of(Design { claimed: 64, real: 8, defects }) == :wraps(8)
 }
+
+test "a card that wraps isn't said to discard, just because its last lap ends in dead blocks" {
+  expect pattern_of(Design { claimed: 64, real: 8, defects: [defect(3, 8, :dead)] })
+    == :fails_from(3)
+}
