@@ -67,9 +67,18 @@ pub fn is_true_pattern(pattern: Pattern, design: Design, faults: [Set<Fault>]) -
       faults[address].has(:misplaced(first - 1))
         and cell_of(design, address) == cell_of(design, first - 1)
     }
-    :discards(first) => first < claimed and faults[first..].all(found => found.has(:lost))
+    :discards(first) => first < claimed
+      and faults[first..].all(found => found.has(:lost))
+      and not was_seen_to_fold(design, faults)
     :fails_from(first) => first == failed_from and claimed - first >= 2
     :scattered => claimed - failed_from < 2
+  }
+}
+
+// Whether an address past the real size showed that it leads back to a cell.
+fn was_seen_to_fold(design: Design, faults: [Set<Fault>]) -> Bool {
+  any address in 0..design.claimed {
+    faults[address].any(fault => fault is :misplaced(other) and max(address, other) >= design.real)
   }
 }
 

@@ -41,7 +41,7 @@ spec fn is_true(found: Pattern, runs: [Run], claimed: BlockCount) -> Bool {
   match found {
     :wraps(length) => all_failed(runs, length, claimed) and mostly_wraps(runs, length, claimed)
     :repeats(first) => first > 0 and all_show(runs, first, claimed, :misplaced(first - 1))
-    :discards(first) => all_show(runs, first, claimed, :lost)
+    :discards(first) => all_show(runs, first, claimed, :lost) and not tail_is_shared(runs, claimed)
     :fails_from(first) =>
       first + 2 <= claimed and all_failed(runs, first, claimed) and not has_failed(runs, first - 1)
     :scattered => not all_failed(runs, claimed - 2, claimed)
@@ -59,6 +59,15 @@ spec fn all_failed(runs: [Run], first: Int, end: Int) -> Bool {
 spec fn all_show(runs: [Run], first: Address, end: BlockCount, fault: Fault) -> Bool {
   first < end and every address in first..end {
     any run in runs { run.shows(address, fault) }
+  }
+}
+
+// Whether an address past the last sound block was seen to share storage. A card that drops what
+// it can't hold has no storage there to share.
+spec fn tail_is_shared(runs: [Run], claimed: BlockCount) -> Bool {
+  any found_at: Address, meant_for: Address {
+    (any run in runs { run.shows(found_at, :misplaced(meant_for)) })
+      and all_failed(runs, max(found_at, meant_for), claimed)
   }
 }
 

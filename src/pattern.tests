@@ -72,6 +72,18 @@ test "the pattern is true for every pair of flaws" {
   for design in paired_flaws() { check_pattern(design) }
 }
 
+test "the pattern is true wherever the last lap ends, with a flaw before a range of dead blocks" {
+  flaw = each(flaws)
+  for claimed in 6..20 {
+    for first in 1..6 {
+      for end in first + 1..=6 {
+        defects: List<Defect> = [defect(0, 1, flaw), defect(first, end, :dead)]
+        for beyond in Beyond.all { check_pattern(Design { claimed, real: 6, beyond, defects }) }
+      }
+    }
+  }
+}
+
 test "a bit that's stuck in every block doesn't make a card wrap sooner" {
   everywhere = defect(0, 8, :stuck(9000, true))
   expect pattern_of(Design { claimed: 64, real: 8, beyond: :repeat, defects: [everywhere] })
