@@ -33,6 +33,7 @@
   two or more wrong at each end that holds it.
 - The pattern is a wrap only if most addresses past the wrap hold the data meant for their place in
   the first lap. That lap has every sound block, and every one whose data was found further on.
+- The pattern is a discard only if no address past the last sound block was seen to share storage.
 - A fake that has other flaws too may only be said to fail from some block on.
 - Where flaws overlap, the first `--alias` and the fewest `--torn` sectors win, and `--stuck-high`
   outranks `--stuck-low`.

@@ -25,9 +25,12 @@ pub fn recognize(runs: [Run], claimed: BlockCount) -> Pattern? {
 
   // A bad block that happens to be the last is no sign of a false size.
   if claimed - failed_from < 2 { return :scattered }
+
+  // A card that wraps ends in blank blocks too, if its last lap ends among dead ones.
+  may_discard = not runs.any(run => shares_from(run, failed_from))
   for run in runs {
     if run.span.end < claimed or run.span.count() < 2 { continue }
-    if run.fault is :lost { return :discards(run.span.first) }
+    if run.fault is :lost and may_discard { return :discards(run.span.first) }
     if run.fault is :misplaced(source) and source + 1 == run.span.first and run.period == 1 {
       return :repeats(run.span.first)
     }
@@ -98,6 +101,11 @@ fn start_of_failed_tail(runs: [Run], claimed: BlockCount) -> Int {
   }
 
   start
+}
+
+// Whether the run shows that an address from `first` on shares storage with another.
+fn shares_from(run: Run, first: Int) -> Bool {
+  run.fault is :misplaced(source) and max(run.span.end, source + run.period) > first
 }
 
 // Takes the shortest distance that a block moved and that explains most addresses from there on. It
