@@ -13,8 +13,12 @@ import ./survey { Outcome, Plan }
 fn main() -> u8 {
   // Unless the report is lost, a card that was tested exits with 1 if it has findings, or else 0.
   claim every test_card(_, _) returned outcome {
-    result == 3 or result == if outcome.findings.runs.is_empty() { 0 } else { 1 }
+    result
+      == if io.write_stdout failed _ { 3 } else if outcome.findings.runs.is_empty() { 0 } else { 1 }
   }
+
+  // The report gives the plan that was run, and its outcome.
+  claim before report.render(plan, outcome) { test_card(_, plan) returned outcome }
 
   // It only skips the test if it exits with 2, or reading the command line ended the run.
   claim test_card called or result == 2 or cli.read<Options> failed _
@@ -48,6 +52,10 @@ fn test_card(design: Design, plan: Plan) -> Outcome {
   claim if design.is_healthy() {
     result.findings.runs.is_empty() and result.stretch == Span { first: 0, end: design.claimed }
   }
+
+  // So that survey.run's claims are about this card, this plan and this result.
+  claim before survey.run<SimulatedCard>(tested, _) { tested.design == design }
+  claim survey.run(_, plan) returned result
 
   var card = SimulatedCard(design)
   survey.run(edit card, plan)
