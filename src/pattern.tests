@@ -104,3 +104,8 @@ test "a card that wraps isn't said to discard, just because its last lap ends in
   expect pattern_of(Design { claimed: 64, real: 8, defects: [defect(3, 8, :dead)] })
     == :fails_from(3)
 }
+
+test "a card that repeats is named for it, even if the block that it repeats is torn" {
+  defects: List<Defect> = [defect(7, 8, :torn(4))]
+  expect pattern_of(Design { claimed: 64, real: 8, beyond: :repeat, defects }) == :repeats(8)
+}
