@@ -50,18 +50,21 @@ fn check_pattern(design: Design) {
   expect (named is none) == faults.all(found => found.is_empty())
   if named is some(pattern) { expect model.is_true_pattern(pattern, design, faults) }
 
+  // A repeat that every address showed is named, whatever else they showed, and in whichever pass.
+  real = design.real
+  does_repeat = faults[real..].all(found => found.has(:misplaced(real - 1)))
+  if does_repeat and design.claimed - real >= 2 and named is not some(:wraps(_)) {
+    expect named == :repeats(real)
+  }
+
   // Unless an alias moves blocks too, a fake is named for what it does, wherever that shows.
   if design.defects.any(flawed => flawed.flaw is :alias(_)) { return }
-  real = design.real
   does_wrap = design.beyond is :wrap or real == 1
   is_wrap = does_wrap and model.mostly_wraps(design, faults, real)
   expect (named is some(:wraps(_))) == is_wrap
   if is_wrap { expect named == :wraps(real) }
   if is_wrap or design.claimed - real < 2 { return }
   if design.beyond is :discard { expect named is some(:discards(first)) and first <= real }
-  if faults[real..].all(found => found == Set.of([Fault.misplaced(real - 1)])) {
-    expect named == :repeats(real)
-  }
 }
 
 test "the pattern that's named is true of the card" (sample: Sample) {
