@@ -29,10 +29,13 @@ pub fn recognize(runs: [Run], claimed: BlockCount) -> Pattern? {
   // A card that wraps ends in blank blocks too, if its last lap ends among dead ones.
   may_discard = not runs.any(run => shares_from(run, failed_from))
   for run in runs {
-    if run.span.end < claimed or run.span.count() < 2 { continue }
-    if run.fault is :lost and may_discard { return :discards(run.span.first) }
-    if run.fault is :misplaced(source) and source + 1 == run.span.first and run.period == 1 {
-      return :repeats(run.span.first)
+    if run.span.end < claimed { continue }
+    if run.fault is :lost and run.span.count() >= 2 and may_discard {
+      return :discards(run.span.first)
+    }
+
+    if run.fault is :misplaced(source) and repeats_after(runs, source, claimed) {
+      return :repeats(source + 1)
     }
   }
 
@@ -101,6 +104,17 @@ fn start_of_failed_tail(runs: [Run], claimed: BlockCount) -> Int {
   }
 
   start
+}
+
+// Whether the addresses after `source`, two or more, all held its data. That may take several runs,
+// if some only showed it in a later pass.
+fn repeats_after(runs: [Run], source: Address, claimed: BlockCount) -> Bool {
+  claim if result {
+    source + 1 < claimed and all_show(runs, source + 1, claimed, :misplaced(source))
+  }
+
+  repeats = runs.filter(run => run.fault == :misplaced(source) and run.period == 1)
+  source + 2 < claimed and start_of_failed_tail(repeats, claimed) == source + 1
 }
 
 // Whether the run shows that an address from `first` on shares storage with another.

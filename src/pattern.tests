@@ -1,5 +1,4 @@
 import ./cards { Sample, paired_flaws }
-import ./diagnosis { Fault }
 import ./model
 import ./simulator { Beyond, Defect, Design, Flaw, SimulatedCard }
 import ./span { Span }
