@@ -38,7 +38,9 @@ BLOCKS is a block or a range, such as `5` or `5-9`, and an option that takes it 
 one, 2 if the test couldn't start, and 3 if the report couldn't be written.
 
 The card's real size has to fit in memory, but its claimed size needn't. On one core of a server, a
-healthy 8G card took 9 seconds, and a 64G card that holds 4G took 27.
+healthy 8G card took 9 seconds, and a 64G card that holds 4G took 27. The findings have to fit too,
+and that isn't checked beforehand. They're usually small, but a report of 3 million lines took
+500 MB, and a 256M card with 512 stuck bits in every block took 2.8 GB.
 
 ## What's proved
 Of a whole test, for any card that the simulator can be, and any passes and seed:
@@ -50,7 +52,9 @@ Of a whole test, for any card that the simulator can be, and any passes and seed
 - An intact block that's read at the wrong address is on record, with the address it was meant for.
 - The recommended stretch is on the card, had no wrong read, and has no two addresses recorded as
   sharing storage. No longer stretch was free of wrong reads.
-- Once a card is tested, the exit code is 1 if a block failed and 0 if none did, or else 3.
+- The report is made from the passes and seed that were run, and from what they found.
+- Once a card is tested, the exit code is 3 if the report couldn't be written. Otherwise it's 1 if a
+  block failed, and 0 if none did.
 
 Of the parts:
 - A block that reads back unchanged is never diagnosed as faulty, and any other always is.
@@ -58,7 +62,8 @@ Of the parts:
 - Packing faults into ranges loses none, changes none and makes none up.
 - The count of failed blocks has each of them once.
 - The pattern is true of the findings. For a wrap, every block past it failed, and most held the
-  data meant for their place in the first lap.
+  data meant for their place in the first lap. For a discard, no block past the last sound one was
+  seen to share storage.
 
 The proofs start from the card's design, and stop at the findings, the count, the pattern and the
 stretch. They cover runs that finish, and don't rule out a panic or running out of memory. That no
@@ -70,10 +75,12 @@ pair of kinds of flaw:
 - What each fault is called, which bits are listed, and the retest that tells stuck from flipped.
   They're compared with a model that predicts them from the card's design (src/model.tests).
 - The command line, the simulator's flaws and the printed report. The report is read back, and its
-  count, ranges, sources, pattern, stretch and byte offset are compared with that model's.
-- That the pattern is true of the card itself, and that a wrap, a repeat or a discard is named
-  unless other flaws hide it.
+  count, ranges, sources, pattern, stretch and byte offset are compared with that model's. That a
+  valid card is tested at all, and not refused, is part of this.
+- That the pattern is true of the card itself, and that a repeat is named wherever the findings show
+  it. So is a wrap or a discard, on a card with no alias.
 
 On generated cards alone, random data is stored in the recommended stretch and read back. Other
 tests check that a pair of passes sets every bit both ways, that a wrong bit breaks the seal, and
-that exit code 3 goes with a lost report. A few fixed cards are larger, up to 8G.
+that a damaged label doesn't change a diagnosis, within the limit in NOTES.md. A few fixed cards are
+larger, up to 8G.
