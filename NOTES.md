@@ -1,22 +1,7 @@
 # Notes
 
 ## Open questions
-- **May the recommended stretch hold one of two addresses that share storage?** SPEC.md rules out
-  two, so one is allowed: the one that kept its own data in every pass. Otherwise a card that wraps
-  would have no stretch at all. The stretch is then only safe while nothing is written outside it,
-  and the report says so.
-- **Where does the simulated card come from?** SPEC.md doesn't say. The command line describes it,
-  and it lives in memory for one run. No file or real device is touched.
-- **Should a stuck bit be named in a block that's also torn, stale, misplaced or lost?** Today the
-  block fails for its other fault, and the bit is called flipped (`64K --torn 5=3 --stuck-high
-  5=100`) or isn't listed (with `--stuck-low`). Naming it would take several diagnoses of one read.
-- **Should a badly damaged fake still be said to wrap?** Today it's only said to fail from some block
-  on if half its real blocks are dead or garbled (`1G --real 64M --dead 0-9000`), or are stale. A
-  large alias can do the same even though most addresses wrap (`1G --real 64M --alias
-  10000-16383=0`). The alternative is to guess a wrap from less evidence.
-- **Should a long report be cut short?** Today it lists every finding, and holds them all in memory.
-  A dead block on a card that wraps adds lines for each lap, so `16G --real 16K --dead 1` prints 3
-  million. A limit would have to leave out some misplaced blocks, which SPEC.md says are reported.
+None.
 
 ## Rules that must always hold
 1. A healthy card is never faulted.
@@ -28,12 +13,19 @@
 6. Stale data, wrapped addresses, torn blocks and stuck bits are each called by their own name,
    within the limits below for a block with several faults.
 7. The pattern that's named is true of the card.
+8. A file that holds nothing of this test is never overwritten.
+9. However the steps are interrupted, a healthy card is never faulted, and damage that a step was due
+   to read is never written over before it's on record.
+10. The same reads from a file give the same findings and stretch as they would on a simulated card.
+11. A refused step leaves no file changed or created.
 
 ## Other rules
 - K, M, G and T are powers of 1,024, with or without a B, and a size is a whole number of blocks.
 - There are at least two passes, since one can't show stale data or try each bit both ways.
 - Blocks are written from the top down, so of addresses that share storage, the lowest tests sound.
 - A block that fails in any pass has failed. One that fails in several ways has a line for each.
+- The stretch may hold one of two addresses that share storage: the one that kept its own data in
+  every pass. It's then only safe while nothing is written outside it, and the report says so.
 - Of two equally long sound stretches, the lower is recommended.
 - Blocks with wrong bits get two extra passes. A bit is stuck if it's wrong the same way there too,
   and flipped if not.
@@ -45,9 +37,26 @@
 - The pattern is a wrap only if most addresses past the wrap hold the data meant for their place in
   the first lap. That lap has every sound block, and every one whose data was found further on.
 - The pattern is a discard only if no address past the last sound block was seen to share storage.
-- A fake that has other flaws too may only be said to fail from some block on.
+- A fake that has other flaws too may only be said to fail from some block on, as when half its real
+  blocks are dead, garbled or stale, or it has a large alias.
+- A report lists every finding, however long that makes it.
 - A flaw belongs to a block's storage, and an alias is followed once. So with `--alias 5=7 --dead 5`,
   block 5 works.
 - `--beyond` does nothing unless `--real` is less than the claimed size.
 - Where flaws overlap, the first `--alias` and the fewest `--torn` sectors win, and `--stuck-high`
   outranks `--stuck-low`.
+
+## Other rules for a card that's plugged in
+- FILE can be traced to this test if one sector in its first SIZE bytes is a copy, with at most an
+  eighth of its bits wrong, of a block with this test's seed, an address within SIZE, and a pass that
+  the test has reached. So two tests that are given the same `--seed` can be confused.
+- A retest only reads the blocks with wrong bits, but any part of FILE can show that it's the right
+  card.
+- A step that was stopped while it wrote is carried on by writing all of that pass again, with
+  nothing read back. FILE still has to be traceable. Until pass 1 has been written, a missing FILE is
+  created again.
+- FILE is created with block 0 in it, so that even an interrupted first step can trace it.
+- If FILE's folder is missing at the first step, no RECORD is left behind.
+- Either path may be a link to an ordinary file.
+- Once the test is finished, nothing is asked of FILE but that it isn't RECORD.
+- A step whose line or report can't be printed exits with 3. The step still counts.
