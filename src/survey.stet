@@ -1,4 +1,4 @@
-// Tests a whole card.
+// Tests a whole card, a round at a time. A *round* writes one pass and then reads it back.
 part survey_proof
 
 import ./block { Block, Label, Pass, block_size }
@@ -15,6 +15,70 @@ pub type PassCount = Int where 2 <= it <= 1 << 32
 pub data Plan { passes: PassCount = 2, seed: u64 = 1 }
 pub data Outcome { claimed: BlockCount, findings: Findings, stretch: Span? }
 
+// Each counts from 1, as the card's owner is told it.
+pub type Round = pass(Int) | retest(Int)
+
+pub const retests = 2
+
+// All that a test knows between one round and the next.
+pub type Survey {
+  pub readonly claimed: BlockCount,
+  pub readonly plan: Plan,
+  rounds_read: Size = 0,
+  findings: Findings = Findings(),
+  suspects: Suspects = Suspects(),
+  retest: Suspects = Suspects(),
+} where rounds_read <= plan.passes + retests
+
+pub fn Survey.new(claimed: BlockCount, plan: Plan) -> Survey { Survey { claimed, plan } }
+
+// Only a card that had wrong bits is retested.
+pub fn Survey.is_finished(self) -> Bool {
+  @rounds_read == @plan.passes + (if @suspects.is_empty() { 0 } else { retests })
+}
+
+pub fn Survey.round(self) -> Round {
+  number = @rounds_read + 1
+  if number <= @plan.passes { :pass(number) } else { :retest(number - @plan.passes) }
+}
+
+// The retest takes the next whole pair of passes.
+fn Survey.pass(self) -> Pass {
+  match @round() {
+    :pass(number) => number
+    :retest(number) => @plan.passes.round_up(2) + number
+  }
+}
+
+fn Survey.spans(self) -> List<Span> {
+  if @round() is :pass(_) { [Span { first: 0, end: @claimed }] } else { @suspects.spans() }
+}
+
+pub fn Survey.write(self, edit card: any Card) { fill(edit card, @spans(), @pass(), @plan.seed) }
+
+// Reads what `write` wrote, and moves on to the next round.
+pub fn Survey.read_back(edit self, edit card: any Card) {
+  require not @is_finished()
+
+  (spans, pass) = (@spans(), @pass())
+  if @round() is :pass(_) {
+    check_all(edit card, spans, pass, @plan.seed, edit @findings, edit @suspects)
+  } else {
+    check_all(edit card, spans, pass, @plan.seed, edit @findings, edit @retest)
+  }
+
+  @rounds_read += 1
+}
+
+pub fn Survey.outcome(take self) -> Outcome {
+  require @is_finished()
+
+  var findings = take @findings
+  @suspects.settle(@retest, edit findings)
+  Outcome { claimed: @claimed, stretch: stretch.recommend(findings, @claimed), findings }
+}
+
+// Takes every round at once.
 pub fn run(edit card: any Card, plan: Plan) -> Outcome {
   proved require card.history().readings.is_empty()
   claim result.claimed == (old card).claimed_blocks()
@@ -44,34 +108,29 @@ pub fn run(edit card: any Card, plan: Plan) -> Outcome {
   // An intact block at the wrong address is on record, with the address that it was meant for.
   claim has_strays(result.findings, card.history())
 
-  claimed = card.claimed_blocks()
-  whole_card = [Span { first: 0, end: claimed }]
-  var findings = Findings(), suspects = Suspects(), retest = Suspects()
-  for pass in 1..plan.passes + 1 {
+  var survey = Survey(card.claimed_blocks(), plan)
+  while not survey.is_finished() {
     // Until the retest settles it, a block that read wrong has either failed or is a suspect.
-    invariant every a: Address { state(card, findings, suspects).agrees_at(a) }
-    invariant every done in 1..pass { had_pass(card.history(), whole_card, done, plan.seed) }
-
-    run_pass(edit card, whole_card, pass, plan.seed, edit findings, edit suspects)
-  }
-
-  // The retest takes the next whole pair of passes.
-  last_used = plan.passes.round_up(2)
-  for pass in [last_used + 1, last_used + 2] {
-    invariant every a: Address { state(card, findings, suspects).agrees_at(a) }
-    invariant has_strays(findings, card.history())
+    invariant survey.claimed == (old card).claimed_blocks() and survey.plan == plan
+    invariant every a: Address { survey.state(card).agrees_at(a) }
+    invariant has_strays(survey.findings, card.history())
+    invariant every done in 1..min(survey.rounds_read, plan.passes) + 1 {
+      had_pass(card.history(), [Span { first: 0, end: survey.claimed }], done, plan.seed)
+    }
 
     spec before = card.history()
-    run_pass(edit card, suspects.spans(), pass, plan.seed, edit findings, edit retest)
+
+    // Every block is written before any is read, or two addresses that share storage would both
+    // pass.
+    survey.write(edit card)
+    survey.read_back(edit card)
     proof passes_are_kept(before, card.history())
   }
 
-  suspects.settle(retest, edit findings)
-  Outcome { claimed, stretch: stretch.recommend(findings, claimed), findings }
+  survey.outcome()
 }
 
-// Every block is written before any is read, or two addresses that share storage would both pass.
-fn run_pass(
+fn check_all(
   edit card: any Card,
   spans: [Span],
   pass: Pass,
@@ -79,11 +138,11 @@ fn run_pass(
   edit findings: Findings,
   edit suspects: Suspects,
 ) {
+  proved require is_filled(card.history().written, spans, pass, seed)
   spec start = state(old card, old findings, old suspects)
   claim follows(start, state(card, findings, suspects), spans)
   claim had_pass(card.history(), spans, pass, seed)
 
-  fill(edit card, spans, pass, seed)
   spec written = card.history().written
   var found = [u8(0); block_size]
   for done, span in spans {

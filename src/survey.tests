@@ -243,3 +243,21 @@ test "every pair of flaws is called what the model calls it" {
   plan = Plan { passes: each(2, 3) }
   for design in paired_flaws() { check_names(design, plan) }
 }
+
+fn rounds_of(take design: Design, plan: Plan) -> List<Round> {
+  var survey = Survey(design.claimed, plan), card = SimulatedCard(design), rounds = List<Round>()
+  while not survey.is_finished() {
+    rounds.push(survey.round())
+    survey.write(edit card)
+    survey.read_back(edit card)
+  }
+
+  rounds
+}
+
+test "only wrong bits add the two retest rounds" {
+  passes: List<Round> = [:pass(1), :pass(2), :pass(3)]
+  expect rounds_of(flawed([]), Plan { passes: 3 }) == passes
+  expect rounds_of(flawed([:dead]), Plan { passes: 3 }) == passes
+  expect rounds_of(flawed([:flip(9)]), Plan { passes: 3 }) == passes + [:retest(1), :retest(2)]
+}

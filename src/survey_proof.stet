@@ -13,6 +13,8 @@ spec fn state(card: any Card, findings: Findings, suspects: Suspects) -> State {
   State { history: card.history(), findings, suspects }
 }
 
+spec fn Survey.state(self, card: any Card) -> State { state(card, @findings, @suspects) }
+
 // The address has failed or is a suspect if a read of it was wrong, and only then.
 spec fn State.agrees_at(self, address: Address) -> Bool {
   @history.was_wrong_at(address) == (@findings.has_failed(address) or @suspects.has(address))

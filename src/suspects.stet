@@ -9,6 +9,8 @@ pub type Suspects { bits: Map<Address, Set<WrongBit>> = Map() }
 
 pub fn Suspects.new() -> Suspects { Suspects {} }
 
+pub fn Suspects.is_empty(self) -> Bool { @bits.is_empty() }
+
 pub spec fn Suspects.has(self, address: Address) -> Bool { @bits.has(address) }
 
 pub fn Suspects.add(edit self, address: Address, bits: [WrongBit]) {
