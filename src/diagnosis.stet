@@ -38,9 +38,11 @@ pub fn diagnose(found: Block, expected: Label) -> Fault? {
     return wrong_write(label, expected)
   }
 
-  if found == zeros or found == ones { return :lost }
+  if is_blank(found) { return :lost }
   diagnose_damage(found, expected)
 }
+
+pub fn is_blank(found: Block) -> Bool { found == zeros or found == ones }
 
 fn wrong_write(found: Label, expected: Label) -> Fault {
   if found.address != expected.address { return :misplaced(found.address) }
@@ -120,7 +122,7 @@ fn search_writes(found: Block, expected: Label, sector: Size) -> Candidate? {
   none
 }
 
-simd fn resembles(found: Block, original: Block, sector: Size) -> Bool {
+pub simd fn resembles(found: Block, original: Block, sector: Size) -> Bool {
   require sector < sectors_per_block
 
   var differences = 0

@@ -5,6 +5,7 @@ import ./block { Block, Label, Pass, block_size }
 import ./card { Card, History }
 import ./diagnosis
 import ./findings { Findings }
+import ./signature { Signature }
 import ./span { Address, BlockCount, Span, covers }
 import ./stretch
 import ./suspects { Suspects }
@@ -52,6 +53,10 @@ fn Survey.pass(self) -> Pass {
 
 fn Survey.spans(self) -> List<Span> {
   if @round() is :pass(_) { [Span { first: 0, end: @claimed }] } else { @suspects.spans() }
+}
+
+pub fn Survey.signature(self) -> Signature {
+  Signature { seed: @plan.seed, claimed: @claimed, passes: @plan.passes, latest: @pass() }
 }
 
 pub fn Survey.write(self, edit card: any Card) { fill(edit card, @spans(), @pass(), @plan.seed) }
