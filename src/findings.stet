@@ -1,5 +1,6 @@
 // Every fault that a test has seen, kept as runs of addresses, so that a fake card's millions of
 // failed blocks take one entry.
+import bytes { Bytes }
 import ./diagnosis { Fault }
 import ./span { Address, BlockCount, Span, count_covered, max_blocks }
 
@@ -40,6 +41,7 @@ fn Run.period_with(self, fault: Fault) -> Int? {
 
 // A *sweep* is a series of runs at rising addresses, as one pass over the card leaves.
 pub type Findings { pub readonly runs: List<Run> = [], sweep_starts: List<Size> = [0] }
+pub Findings is Bytes
 
 pub fn Findings.new() -> Findings { Findings {} }
 

@@ -1,6 +1,7 @@
 // Tests a whole card, a round at a time. A *round* writes one pass and then reads it back.
 part survey_proof
 
+import bytes { Bytes }
 import ./block { Block, Label, Pass, block_size }
 import ./card { Card, History }
 import ./diagnosis
@@ -30,6 +31,8 @@ pub type Survey {
   suspects: Suspects = Suspects(),
   retest: Suspects = Suspects(),
 } where rounds_read <= plan.passes + retests
+
+pub Survey is Bytes
 
 pub fn Survey.new(claimed: BlockCount, plan: Plan) -> Survey { Survey { claimed, plan } }
 

@@ -1,11 +1,14 @@
 // Blocks that read back with a few wrong bits. A pair of passes gives a stuck bit just one chance
 // to be wrong, so it looks like a passing glitch until the block is retested.
+import bytes { Bytes }
 import ./diagnosis { Fault, WrongBit }
 import ./findings { Findings }
 import ./span { Address, Span }
 
 pub type Suspects { bits: Map<Address, Set<WrongBit>> = Map() }
   claim every _, bits in @bits { not bits.is_empty() }
+
+pub Suspects is Bytes
 
 pub fn Suspects.new() -> Suspects { Suspects {} }
 
