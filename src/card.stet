@@ -1,17 +1,24 @@
 import ./block { Block }
 import ./span { Address, BlockCount }
 
-// All that the test knows of a card. Like a real fake, it never admits to an error.
+// All that the test knows of a card. A failure means that it couldn't be reached, and isn't a
+// fault.
 pub trait Card {
+  type Failure
+
   claimed_blocks(self) -> BlockCount
 
-  write(edit self, address: Address, contents: Block)
+  write(edit self, address: Address, contents: Block) fails Self.Failure
     claim @claimed_blocks() == (old self).claimed_blocks()
-    claim identical(@history(), (old self).history().after_write(address, contents))
+    claim if succeeds {
+      identical(@history(), (old self).history().after_write(address, contents))
+    }
 
-  read(edit self, address: Address, edit contents: Block)
+  read(edit self, address: Address, edit contents: Block) fails Self.Failure
     claim @claimed_blocks() == (old self).claimed_blocks()
-    claim identical(@history(), (old self).history().after_read(address, contents))
+    claim if succeeds {
+      identical(@history(), (old self).history().after_read(address, contents))
+    }
 
   spec history(self) -> History
 }

@@ -89,32 +89,40 @@ pub fn Survey.outcome(take self) -> Outcome {
 // Takes every round at once.
 pub fn run(edit card: any Card, plan: Plan) -> Outcome {
   proved require card.history().readings.is_empty()
-  claim result.claimed == (old card).claimed_blocks()
-  claim result.stretch == stretch.recommend(result.findings, result.claimed)
+  claim if succeeds {
+    result.claimed == (old card).claimed_blocks()
+      and result.stretch == stretch.recommend(result.findings, result.claimed)
+  }
 
   // In each pass, every address is read while every address has that pass's block written to it.
-  claim every pass in 1..plan.passes + 1 {
-    had_pass(card.history(), [Span { first: 0, end: result.claimed }], pass, plan.seed)
+  claim if succeeds {
+    every pass in 1..plan.passes + 1 {
+      had_pass(card.history(), [Span { first: 0, end: result.claimed }], pass, plan.seed)
+    }
   }
 
   // A block has failed if any read of it differed from what was written there, and only then.
-  claim every address: Address {
-    result.findings.has_failed(address) == card.history().was_wrong_at(address)
+  claim if succeeds {
+    every address: Address {
+      result.findings.has_failed(address) == card.history().was_wrong_at(address)
+    }
   }
 
   // The stretch is on the card, and no read in it was wrong. No longer stretch is like that.
-  claim if result.stretch is some(best) {
+  claim if succeeds and result.stretch is some(best) {
     best.end <= result.claimed and is_sound(best, card.history())
   }
 
-  claim every other: Span {
-    if other.end <= result.claimed and is_sound(other, card.history()) {
-      result.stretch is some(best) and best.end - best.first >= other.end - other.first
+  claim if succeeds {
+    every other: Span {
+      if other.end <= result.claimed and is_sound(other, card.history()) {
+        result.stretch is some(best) and best.end - best.first >= other.end - other.first
+      }
     }
   }
 
   // An intact block at the wrong address is on record, with the address that it was meant for.
-  claim has_strays(result.findings, card.history())
+  claim if succeeds { has_strays(result.findings, card.history()) }
 
   var survey = Survey(card.claimed_blocks(), plan)
   while not survey.is_finished() {
@@ -148,8 +156,8 @@ fn check_all(
 ) {
   proved require is_filled(card.history().written, spans, pass, seed)
   spec start = state(old card, old findings, old suspects)
-  claim follows(start, state(card, findings, suspects), spans)
-  claim had_pass(card.history(), spans, pass, seed)
+  claim if succeeds { follows(start, state(card, findings, suspects), spans) }
+  claim if succeeds { had_pass(card.history(), spans, pass, seed) }
 
   spec written = card.history().written
   var found = [u8(0); block_size]
@@ -174,8 +182,10 @@ fn check_all(
 // Writing goes from the top down, so that of two addresses that share storage, the lower keeps its
 // data. A card that wraps is then sound from block 0, where its partition table has to go.
 fn fill(edit card: any Card, spans: [Span], pass: Pass, seed: u64) {
-  claim is_filled(card.history().written, spans, pass, seed)
-  claim identical(card.history().readings, (old card).history().readings)
+  claim if succeeds { is_filled(card.history().written, spans, pass, seed) }
+  claim if succeeds {
+    identical(card.history().readings, (old card).history().readings)
+  }
 
   for left, span in reverse spans {
     for address in reverse span.first..span.end {
@@ -200,8 +210,13 @@ fn check(
 ) {
   proved require holds(card.history().written, expected)
   spec start = state(old card, old findings, old suspects)
-  claim identical(card.history(), start.history.after_read(expected.address, found))
-  claim follows(start, state(card, findings, suspects), [Span.single(expected.address)])
+  claim if succeeds {
+    identical(card.history(), start.history.after_read(expected.address, found))
+  }
+
+  claim if succeeds {
+    follows(start, state(card, findings, suspects), [Span.single(expected.address)])
+  }
 
   card.read(expected.address, edit found)
   fault = diagnosis.diagnose(found, expected) else return

@@ -1,0 +1,49 @@
+// A real card, reached through a file on it. Block N is at byte N × 4096.
+import io
+import ./block { Block, block_size }
+import ./card { Card, History }
+import ./signature { Signature }
+import ./span { Address, BlockCount }
+
+pub type FileCard {
+  pub readonly file: io.File,
+  signature: Signature,
+  pub readonly is_traced: Bool = false,  // Whether a read has shown that the file is this test's.
+  past: ProofOnly<History> = proof_only(History()),
+}
+
+pub fn FileCard.new(take file: io.File, signature: Signature) -> FileCard {
+  FileCard { file, signature }
+}
+
+pub FileCard is Card {
+  fn claimed_blocks(self) -> BlockCount { @signature.claimed }
+  spec fn history(self) -> History { @past }
+
+  fn write(edit self, address: Address, contents: Block) fails io.Error {
+    @file.write_at(@offset_of(address), contents)
+    @past = proof_only(@past.after_write(address, contents))
+  }
+
+  fn read(edit self, address: Address, edit contents: Block) fails io.Error {
+    size = @file.read_at(@offset_of(address), edit contents)
+    contents[size..].fill(0)
+    @is_traced = @is_traced or @signature.is_on(contents, address)
+    @past = proof_only(@past.after_read(address, contents))
+  }
+}
+
+fn FileCard.offset_of(self, address: Address) -> Int {
+  require address < @signature.claimed
+
+  address * block_size
+}
+
+// Reads from the start until the file is traced, or there's no more to read.
+pub fn FileCard.search(edit self) {
+  var found = [u8(0); block_size]
+  for address in 0..min(@signature.claimed, @file.size().ceil_div(block_size)) {
+    if @is_traced { return }
+    @read(address, edit found)
+  }
+}

@@ -1,0 +1,40 @@
+import system { FakeDisk }
+import ./block { Label, build }
+
+with Fs, Disk, FileInfo, FileControl = FakeDisk.new()
+
+const three_blocks = Signature { seed: 7, claimed: 3, passes: 2, latest: 1 }
+
+fn own_block(address: Address) -> Block { build(Label { address, pass: 1, seed: 7 }) }
+
+fn card_with(take contents: List<u8>) -> FileCard {
+  Fs.files["a.bin"] = contents
+  FileCard(io.open_to_write("a.bin"), three_blocks)
+}
+
+test "a write changes just its own block" {
+  var card = card_with(List.filled(4 * 4096, u8(9)))
+  card.write(2, own_block(2))
+  expect io.read("a.bin") == concat([[u8(9); 8192], own_block(2), [u8(9); 4096]])
+}
+
+test "bytes missing from the end read as zeros" {
+  var card = card_with(List.filled(4096 + 100, u8(9))), found = [u8(1); block_size]
+  card.read(1, edit found)
+  expect found[..] == concat([[u8(9); 100], [u8(0); 3996]])
+  card.read(2, edit found)
+  expect found == [u8(0); block_size]
+}
+
+test "a search finds the test's last block, but nothing past it" {
+  junk = each(2, 3)
+  var card = card_with(concat([List.filled(junk * 4096, u8(9)), own_block(0)[..512]]))
+  card.search()
+  expect card.is_traced == (junk == 2)
+}
+
+test "a read that fails is a failure, and not a block" {
+  var card = card_with(copy own_block(0)[..]), found = [u8(0); block_size]
+  Fs.failing_calls = [0]
+  expect card.read(0, edit found) fails io.Error { .. }
+}
