@@ -56,7 +56,7 @@ None.
   nothing read back. FILE still has to be traceable. Until pass 1 has been written, a missing FILE is
   created again.
 - FILE is created with block 0 in it, so that even an interrupted first step can trace it.
-- If FILE's folder is missing at the first step, no RECORD is left behind.
+- If FILE's folder is missing at the first step, or its name is invalid, no RECORD is left behind.
 - Either path may be a link to an ordinary file.
 - Once the test is finished, nothing is asked of FILE but that it isn't RECORD.
 - A step whose line or report can't be printed exits with 3. The step still counts.

@@ -8,6 +8,7 @@ import ./options { Options }
 import ./report
 import ./simulator { Design, SimulatedCard }
 import ./span { Address, Span }
+import ./step { Refusal, Request }
 import ./survey { Outcome, Plan }
 
 fn main() -> u8 {
@@ -18,12 +19,23 @@ fn main() -> u8 {
   }
 
   // The report gives the plan that was run, and its outcome.
-  claim before report.render(plan, outcome) { test_card(_, plan) returned outcome }
+  claim before report.render(plan, outcome) {
+    test_card(_, plan) returned outcome
+      or any step.run(_, _, _) returned progress { progress == :finished(plan, outcome) }
+  }
 
   // It only skips the test if it exits with 2, or reading the command line ended the run.
-  claim test_card called or result == 2 or cli.read<Options> failed _
+  claim test_card called or step.run called or result == 2 or cli.read<Options> failed _
 
   options = cli.read<Options>("cardtruth") catch e { return cli.report(e) }
+  if options.file is some(file) and options.record is some(record) {
+    if options.describes_card() {
+      return cli.report(cli.invalid("cardtruth", "--file can't go with a simulated card's options"))
+    }
+
+    return take_step(options.request(), file.path(), record.path())
+  }
+
   design = options.design() catch e {
     return cli.report(
       cli.invalid(
@@ -40,11 +52,32 @@ fn main() -> u8 {
   }
 
   outcome = test_card(design, options.plan())
-  io.write_stdout(report.render(options.plan(), outcome)) catch e {
-    return io.report(3, "cardtruth: the report was lost: {e}")
+  print(report.render(options.plan(), outcome), verdict(outcome))
+}
+
+fn take_step(request: Request, file: Path, record: Path) -> u8 {
+  progress = step.run(request, file, record) catch e {
+    return match e {
+      Refusal(why) => io.report(2, "cardtruth: {why}")
+      io.Error(why) => io.report(2, "cardtruth: {why}. Put that right, and repeat this command")
+    }
   }
 
+  match progress {
+    :wrote(plan, round) => print(report.next_step(plan, round), 4)
+    :finished(plan, outcome) =>
+      print(report.render(plan, outcome) + report.file_note, verdict(outcome))
+  }
+}
+
+fn verdict(outcome: Outcome) -> u8 {
   if outcome.findings.runs.is_empty() { 0 } else { 1 }
+}
+
+// Returns the exit code, which is `code` unless the text is lost.
+fn print(text: Str, code: u8) -> u8 {
+  io.write_stdout(text) catch e { return io.report(3, "cardtruth: the report was lost: {e}") }
+  code
 }
 
 fn test_card(design: Design, plan: Plan) -> Outcome {

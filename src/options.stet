@@ -1,18 +1,22 @@
-// The command line, which describes the simulated card and how to test it.
+// The command line, which describes a simulated card or names a file on a real one, and says how to
+// test it.
 import cli
 import settings { SizeBase }
 import ./block { Position, block_size }
 import ./simulator { Beyond, Defect, Design, TornSectors }
 import ./span { Address, BlockCount, Span }
+import ./step { Request }
 import ./survey { PassCount, Plan }
 
 // Fills a simulated memory card with checked 4 KiB blocks, reads them back, and reports its faults
 // and its largest sound stretch. Exits with 0 if the card is healthy, and 1 if it's faulty.
 // BLOCKS is a block or a range, such as 5 or 5-9. Blocks and bits count from 0.
+// With --file and --record, it tests a card that's plugged in, a step at a time. After a step that
+// exits with 4, unplug the card, plug it in again, and repeat the command.
 pub type Options {
   size: Capacity,                      // what the card claims to hold, such as 64M or 32G
   real: Capacity?,                     // what it really holds, if that's less
-  beyond: Beyond = :wrap,              // what it does past that
+  beyond: Beyond?,                     // what it does past that (wrap by default)
   alias: List<(Span, Address)>,        // these share the storage of the blocks from TO on
   dead: List<Span>,                    // these ignore every write
   stale: List<Span>,                   // these ignore every write but their first
@@ -21,9 +25,13 @@ pub type Options {
   stuck_high: List<(Span, Position)>,  // this bit of each always reads as 1
   flip: List<(Span, Position)>,        // this bit of each is misread once
   noise: List<Span>,                   // these read as random bytes
-  passes: PassCount = 2,               // how often to fill and read it
-  seed: u64 = 1,                       // chooses the blocks' contents
-} where (real else size).blocks <= size.blocks, "--real is more than the card claims"
+  passes: PassCount?,                  // how often to fill and read it (2 by default)
+  seed: u64?,                          // chooses the blocks' contents (1, or random with --file)
+  pub file: cli.File?,                 // the file to create and test, on the card
+  pub record: cli.File?,               // where to keep that test's progress, off the card
+}
+  where (real else size).blocks <= size.blocks, "--real is more than the card claims",
+    (file is none) == (record is none), "--file and --record have to be given together"
 
 pub Options is cli.Cli {
   size as "SIZE"
@@ -37,11 +45,24 @@ pub Options is cli.Cli {
   stuck_high as "--stuck-high BLOCKS=BIT"
   flip as "--flip BLOCKS=BIT"
   noise as "--noise BLOCKS"
+  file as "--file FILE"
+  record as "--record RECORD"
 }
 
 pub data DefectOutside { cells: Span, last_cell: Address }
 
-pub fn Options.plan(self) -> Plan { Plan { passes: @passes, seed: @seed } }
+pub fn Options.plan(self) -> Plan {
+  usual = Plan {}
+  Plan { passes: @passes else usual.passes, seed: @seed else usual.seed }
+}
+
+pub fn Options.request(self) -> Request {
+  Request { claimed: @size.blocks, passes: @passes, seed: @seed }
+}
+
+pub fn Options.describes_card(self) -> Bool {
+  @real is not none or @beyond is not none or not @defects().is_empty()
+}
 
 pub fn Options.design(self) -> Design {
   real = (@real else @size).blocks
@@ -50,7 +71,7 @@ pub fn Options.design(self) -> Design {
     fail DefectOutside { cells: outside.cells, last_cell: real - 1 }
   }
 
-  Design { claimed: @size.blocks, real, beyond: @beyond, defects }
+  Design { claimed: @size.blocks, real, beyond: @beyond else :wrap, defects }
 }
 
 fn Options.defects(self) -> List<Defect> {

@@ -20,8 +20,6 @@ const header_size = magic.size + 8
 pub data Record { survey: Survey, is_written: Bool }
 Record is Bytes { is_saved = true }
 
-pub data Unreadable {}
-
 // Keeps other steps out until it's dropped.
 pub type Lock { file: io.File }
 
@@ -37,10 +35,11 @@ fn decode(saved: [u8]) -> Record? {
   bytes.try_decode<Record>(body)
 }
 
-pub fn read(file: io.File) -> Record {
+// Returns none if the file is damaged, or is something else.
+pub fn read(file: io.File) -> Record? {
   // Some other file may be far too large to read.
-  if file.read_exact(0, magic.size) != copy magic.bytes { fail Unreadable {} }
-  decode(file.read_all()) else fail Unreadable {}
+  if file.read_exact(0, magic.size) != copy magic.bytes { return none }
+  decode(file.read_all())
 }
 
 // Fails with `busy` if another step is running, or has saved the record since `opened` was opened.

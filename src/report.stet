@@ -5,7 +5,7 @@ import ./diagnosis { Fault, WrongBit }
 import ./findings { Run }
 import ./pattern { Pattern }
 import ./span { Span }
-import ./survey { Outcome, Plan }
+import ./survey { Outcome, Plan, Round, retests }
 
 pub fn render(plan: Plan, outcome: Outcome) -> Text {
   var text = "Tested {amount(outcome.claimed)} in {plan.passes} passes, with seed {plan.seed}.\n"
@@ -20,6 +20,18 @@ pub fn render(plan: Plan, outcome: Outcome) -> Text {
 
   text.add("\n{advice(outcome)}")
   text
+}
+
+// The report of a test that went through a file ends with this.
+pub const file_note = "Blocks and bytes count from the start of the file.\n"
+
+pub fn next_step(plan: Plan, written: Round) -> Text {
+  what = match written {
+    :pass(number) => "pass {number} of {plan.passes}"
+    :retest(number) => "retest {number} of {retests}"
+  }
+
+  "Wrote {what}. Unplug the card, plug it in again, and repeat this command.\n"
 }
 
 fn amount(blocks: Int) -> Text {

@@ -1,0 +1,150 @@
+// Takes one step in the test of a card that's plugged in: it reads back one round, and writes the
+// next. The record is saved between the two, and again once the writing has reached the card.
+import file_details
+import io
+import ./block { Label, block_size }
+import ./file_card { FileCard }
+import ./record { Record }
+import ./span { BlockCount }
+import ./survey { Outcome, PassCount, Plan, Round, Survey }
+
+// What the command line asks for.
+pub data Request { claimed: BlockCount, passes: PassCount?, seed: u64? }
+
+pub type Progress = wrote(Plan, Round) | finished(Plan, Outcome)
+
+pub type Refusal =
+  | one_file
+  | file_exists
+  | file_missing
+  | not_ordinary
+  | wrong_card
+  | not_record
+  | other_test(BlockCount, Plan)  // What the record has instead.
+  | running
+
+pub Refusal is Shown {
+  fn text(self) -> LogLine {
+    match self {
+      :one_file => "--file and --record are the same file"
+      :file_exists => "--file already exists, and a new test won't overwrite it"
+      :file_missing => "--file is missing. Is the card plugged in?"
+      :not_ordinary => "--file isn't an ordinary file"
+      :wrong_card => {
+        "--file exists, but has nothing of this test: it's the wrong card, or one that keeps nothing"
+      }
+      :not_record => "--record is damaged, or isn't the record of a test"
+      :other_test(claimed, Plan { passes, seed }) => {
+        size = claimed * block_size / 1024
+        "that doesn't match --record, which has {size}K --passes {passes} --seed {seed}"
+      }
+      :running => "another step is running on --record"
+    }
+  }
+}
+
+pub fn run(request: Request, file: Path, record_path: Path) -> Progress {
+  if is_one_file(file, record_path) { fail Refusal.one_file }
+  if not io.exists(record_path) { return begin(request, file, record_path) }
+
+  opened = file_details.open_regular_file(record_path) catch e {
+    if e.reason is :is_folder | :not_file { fail Refusal.not_record }
+    fail e
+  }
+
+  state = record.read(opened) else fail Refusal.not_record
+  if not request.matches(state.survey) {
+    fail Refusal.other_test(state.survey.claimed, state.survey.plan)
+  }
+
+  // A finished record never changes, so it needs no lock.
+  if state.survey.is_finished() { return finish(state) }
+  _lock = record.lock(record_path, opened) catch io.Error { reason: :busy, .. } {
+    fail Refusal.running
+  }
+
+  carry_on(state, file, record_path)
+}
+
+// A path that can't be looked up fails later, if the step needs it.
+fn is_one_file(a: Path, b: Path) -> Bool {
+  (io.is_same_file(a, b) or (io.is_within(a, b) and io.is_within(b, a))) catch _ { false }
+}
+
+fn Request.matches(self, survey: Survey) -> Bool {
+  @claimed == survey.claimed
+    and (@passes else survey.plan.passes) == survey.plan.passes
+    and (@seed else survey.plan.seed) == survey.plan.seed
+}
+
+// The record comes first, since a file with no record could never be carried on.
+fn begin(request: Request, file: Path, record_path: Path) -> Progress {
+  if io.exists(file) { fail Refusal.file_exists }
+  plan = Plan { passes: request.passes else Plan {}.passes, seed: request.seed else draw_seed() }
+  state = Record { survey: Survey(request.claimed, plan), is_written: false }
+  _lock = record.save(record_path, state, :nothing) catch io.Error { reason: :busy | :exists, .. } {
+    fail Refusal.running
+  }
+
+  create(file, plan) catch e {
+    // The file can't be put there, so no test has begun.
+    if e.reason is :exists | :missing | :not_folder | :invalid { io.remove(record_path) }
+    if e.reason is :exists { fail Refusal.file_exists }
+    fail e
+  }
+
+  write(state, io.open_to_write(file, create: false), record_path)
+}
+
+fn draw_seed() -> u64 { Random.bytes(8).le64(0) else panic("asked for 8 bytes") }
+
+// The file never exists without a block of this test, so it can be traced after any interruption.
+fn create(file: Path, plan: Plan) {
+  io.save_new(file, block.build(Label { address: 0, pass: 1, seed: plan.seed }))
+}
+
+fn carry_on(take state: Record, file: Path, record_path: Path) -> Progress {
+  is_first_step = state.survey.round() == :pass(1) and not state.is_written
+  if is_first_step and not io.exists(file) {
+    create(file, state.survey.plan)
+    return write(state, io.open_to_write(file, create: false), record_path)
+  }
+
+  // It's opened just to read, since a card that has turned read-only can still take its last step.
+  var card = FileCard(open_file(file), state.survey.signature())
+  reads_all = state.is_written and state.survey.round() is :pass(_)
+  if state.is_written { state.survey.read_back(edit card) }
+  if not reads_all { card.search() }
+  if not card.is_traced { fail Refusal.wrong_card }
+
+  // This is saved even if nothing was read, since an interrupted save may not have been durable.
+  state.is_written = false
+  _lock = record.save(record_path, state)
+  if state.survey.is_finished() { return finish(state) }
+
+  target = io.open_to_write(file, create: false)
+  if not target.stat().is_same_file(card.file.stat()) { fail target.error(:changed) }
+  write(state, target, record_path)
+}
+
+fn open_file(file: Path) -> io.File {
+  file_details.open_regular_file(file) catch e {
+    if e.reason is :missing | :not_folder { fail Refusal.file_missing }
+    if e.reason is :is_folder | :not_file { fail Refusal.not_ordinary }
+    fail e
+  }
+}
+
+fn write(take state: Record, take target: io.File, record_path: Path) -> Progress {
+  var card = FileCard(target, state.survey.signature())
+  state.survey.write(edit card)
+  card.file.sync()
+  state.is_written = true
+  _ = record.save(record_path, state)
+  :wrote(state.survey.plan, state.survey.round())
+}
+
+fn finish(take state: Record) -> Progress {
+  plan = state.survey.plan
+  :finished(plan, state.survey.outcome())
+}
