@@ -31,7 +31,8 @@ pub Refusal is Shown {
       :file_missing => "--file is missing. Is the card plugged in?"
       :not_ordinary => "--file isn't an ordinary file"
       :wrong_card => {
-        "--file exists, but has nothing of this test: it's the wrong card, or one that keeps nothing"
+        causes: LogLine = "the wrong card, or one that keeps nothing"
+        "--file exists, but has nothing of this test. It may be {causes}"
       }
       :not_record => "--record is damaged, or isn't the record of a test"
       :other_test(claimed, Plan { passes, seed }) => {

@@ -1,6 +1,8 @@
 // These run the real main on a simulated machine, whose disk stands for both the card and the
 // computer.
-import server/scenarios { CommandResult, read_file, read_file_bytes, run_command, write_file }
+import server/scenarios {
+  CommandResult, main_host, read_file, read_file_bytes, remove_file, run_command, write_file,
+}
 import ./main as tool
 
 fn with_tool(scene: fn()) { scenarios.run(tool.main, autostart: false, scene) }
@@ -48,5 +50,142 @@ test "two tests, a photo and a mix-up" with scenarios {
     expect run_command("16K --file b.bin --record b.rec") == wrote("pass 2 of 2")
     expect run_command("16K --file b.bin --record b.rec") == CommandResult { stdout: healthy }
     expect read_file("photo.jpg") == "the only copy of a wedding photo\n"
+  })
+}
+
+const command = "16K --file a.bin --record a.rec --seed 7"
+
+fn take_steps(count: Int) {
+  for _ in 0..count { expect run_command(command).exit_code == 4 }
+}
+
+// The fake disk lists a file that has lost its name under a NUL, until it gets round to freeing it.
+fn files() -> Map<Text, List<u8>> {
+  var named = main_host().edit_disk(disk => copy disk.files)
+  named.retain((name, _) => not name.has(0))
+  named
+}
+
+fn contents_of(path: Str) -> List<u8> { read_file_bytes(path) else panic("no such file") }
+
+fn expect_refusal(arguments: Str, words: Str) {
+  before = files()
+  ran = run_command(arguments)
+  expect (arguments, ran.exit_code, ran.stdout) == (arguments, 2, "")
+  expect ran.stderr.contains(words)
+  expect files() == before
+}
+
+test "a first step that's refused creates nothing" with scenarios {
+  with_tool(() => {
+    write_file("empty", "")
+    write_file("folder/photo.jpg", "a photo")
+    expect_refusal("16K --file a.bin", "together")
+    expect_refusal("16K --record a.rec", "together")
+    for taken in ["empty", "folder"] {
+      expect_refusal("16K --file {taken} --record a.rec", "exists")
+    }
+
+    for same in ["a", "./a", "folder/../a"] {
+      expect_refusal("16K --file a --record {same}", "same")
+    }
+
+    for other in ["empty", "folder", "folder/photo.jpg"] {
+      expect_refusal("16K --file a.bin --record {other}", "isn't the record")
+    }
+
+    expect_refusal("16K --file unmounted/a.bin --record a.rec", "no such file")
+    for option in [
+      "--real 16K", "--beyond wrap", "--alias 1=2", "--dead 1", "--stale 1", "--torn 1=1",
+      "--stuck-low 1=1", "--stuck-high 1=1", "--flip 1=1", "--noise 1",
+    ] {
+      expect_refusal("{command} {option}", "simulated")
+    }
+  })
+}
+
+test "a later step that's refused changes nothing, and the test can go on" with scenarios {
+  with_tool(() => {
+    steps = each(1, 2)
+    take_steps(steps)
+    expect run_command("16K --file other.bin --record other.rec --seed 8").exit_code == 4
+    write_file("empty", "")
+    write_file("zeros", [u8(0); 16_384])
+    write_file("shifted", concat([contents_of("other.bin")[4096..], [u8(0); 4096]]))
+    write_file("folder/cut.rec", contents_of("a.rec")[..40])
+
+    for options in ["20K", "16K --passes 3", "16K --seed 1"] {
+      expect_refusal("{options} --file a.bin --record a.rec", "has 16K --passes 2 --seed 7")
+    }
+
+    for foreign in ["other.bin", "shifted", "empty", "zeros", "other.rec"] {
+      expect_refusal("16K --file {foreign} --record a.rec", "wrong card, or one that keeps nothing")
+    }
+
+    expect_refusal("16K --file gone.bin --record a.rec", "missing")
+    expect_refusal("16K --file folder --record a.rec", "ordinary")
+    expect_refusal("16K --file a.rec --record a.rec", "same")
+    expect_refusal("16K --file a.rec --record a.bin", "isn't the record")
+    expect_refusal("16K --file a.bin --record folder/cut.rec", "damaged")
+
+    take_steps(2 - steps)
+    expect run_command(command) == CommandResult { stdout: healthy }
+  })
+}
+
+test "a record from a backup doesn't fault a card that has moved on" with scenarios {
+  with_tool(() => {
+    take_steps(1)
+    write_file("old.rec", contents_of("a.rec"))
+    take_steps(1)
+    expect_refusal("16K --file a.bin --record old.rec", "wrong card")
+  })
+}
+
+test "the report is given again, even without the file" with scenarios {
+  with_tool(() => {
+    take_steps(2)
+    for _ in 0..2 {
+      expect run_command(command) == CommandResult { stdout: healthy }
+    }
+
+    expect contents_of("a.bin").size == 16_384
+    remove_file("a.bin")
+    before = files()
+    expect run_command(command) == CommandResult { stdout: healthy } and files() == before
+    expect_refusal("{command} --passes 3", "doesn't match")
+  })
+}
+
+test "each test draws its own seed, and later steps take the plan from the record" with scenarios {
+  with_tool(() => {
+    expect run_command("16K --file a.bin --record a.rec --passes 3") == wrote("pass 1 of 3")
+    expect run_command("16K --file b.bin --record b.rec") == wrote("pass 1 of 2")
+    expect_refusal("16K --file b.bin --record a.rec", "wrong card")
+    expect run_command("16K --file a.bin --record a.rec") == wrote("pass 2 of 3")
+  })
+}
+
+test "the file may move, and bytes past its size are left alone" with scenarios {
+  with_tool(() => {
+    take_steps(1)
+    write_file("moved.bin", concat([contents_of("a.bin"), "and more"]))
+    remove_file("a.bin")
+    expect run_command("16K --file moved.bin --record a.rec") == wrote("pass 2 of 2")
+    expect run_command("16K --file moved.bin --record a.rec") == CommandResult { stdout: healthy }
+    expect contents_of("moved.bin")[16_384..] == "and more".bytes
+  })
+}
+
+test "a file that's cut short has lost its end" with scenarios {
+  with_tool(() => {
+    take_steps(1)
+    write_file("a.bin", contents_of("a.bin")[..2 * 4096 + 1024])
+    take_steps(1)
+    expect run_command(command).stdout.lines()[5..8] == [
+      "  2  torn       has 2 of 8 sectors from the latest write",
+      "  3  lost       reads as blank",
+      "",
+    ]
   })
 }
