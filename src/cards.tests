@@ -87,3 +87,22 @@ pub fn paired_flaws() -> List<Design> {
 
   designs
 }
+
+pub fn arguments_for(design: Design, plan: Plan) -> Text {
+  var words = "{4 * design.claimed}K --real {4 * design.real}K --beyond {design.beyond.name}"
+  words.add(" --passes {plan.passes} --seed {plan.seed}")
+  for defect in design.defects {
+    cells = "{defect.cells.first}-{defect.cells.end - 1}"
+    words.add(match defect.flaw {
+      :alias(target) => " --alias {cells}={target}"
+      :dead => " --dead {cells}"
+      :stale => " --stale {cells}"
+      :torn(sectors) => " --torn {cells}={sectors}"
+      :stuck(bit, is_one) => " --stuck-{if is_one { "high" } else { "low" }} {cells}={bit}"
+      :flip(bit) => " --flip {cells}={bit}"
+      :noise => " --noise {cells}"
+    })
+  }
+
+  words
+}

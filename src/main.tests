@@ -1,6 +1,6 @@
 // These run the real main on a simulated machine.
 import server/scenarios { CommandResult, run_command }
-import ./cards { Sample, paired_flaws }
+import ./cards { Sample, arguments_for, paired_flaws }
 import ./model
 import ./reading { read_report }
 import ./simulator { Defect, Design }
@@ -106,25 +106,6 @@ test "the other kinds of fake" with scenarios {
     expect run_command("64K --real 16K --beyond discard").stdout.lines()[2]
       == "Pattern: all that's written from block 4 on is lost."
   })
-}
-
-fn arguments_for(design: Design, plan: Plan) -> Text {
-  var words = "{4 * design.claimed}K --real {4 * design.real}K --beyond {design.beyond.name}"
-  words.add(" --passes {plan.passes} --seed {plan.seed}")
-  for defect in design.defects {
-    cells = "{defect.cells.first}-{defect.cells.end - 1}"
-    words.add(match defect.flaw {
-      :alias(target) => " --alias {cells}={target}"
-      :dead => " --dead {cells}"
-      :stale => " --stale {cells}"
-      :torn(sectors) => " --torn {cells}={sectors}"
-      :stuck(bit, is_one) => " --stuck-{if is_one { "high" } else { "low" }} {cells}={bit}"
-      :flip(bit) => " --flip {cells}={bit}"
-      :noise => " --noise {cells}"
-    })
-  }
-
-  words
 }
 
 fn check_report(design: Design, plan: Plan) {

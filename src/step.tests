@@ -3,7 +3,13 @@
 import server/scenarios {
   CommandResult, main_host, read_file, read_file_bytes, remove_file, run_command, write_file,
 }
+import ./block { block_size }
+import ./card { Card }
+import ./cards { Sample, arguments_for, paired_flaws }
 import ./main as tool
+import ./model
+import ./simulator { Design, SimulatedCard }
+import ./survey { Plan }
 
 fn with_tool(scene: fn()) { scenarios.run(tool.main, autostart: false, scene) }
 
@@ -187,5 +193,91 @@ test "a file that's cut short has lost its end" with scenarios {
       "  3  lost       reads as blank",
       "",
     ]
+  })
+}
+
+// Puts the blocks that a step has changed through the card, and leaves what they read as in the
+// file.
+fn replug(edit simulated: SimulatedCard, before: [u8]) {
+  var file = contents_of("a.bin"), buffer = [u8(0); block_size]
+  offsets = List.filled_by(simulated.claimed_blocks(), address => address * block_size)
+  changed = offsets.filter(at => before.slice(at, at + block_size) != file[at..at + block_size])
+  for at in reverse changed {
+    buffer.copy_from(file[at..at + block_size])
+    simulated.write(at / block_size, buffer)
+  }
+
+  for at in changed {
+    simulated.read(at / block_size, edit buffer)
+    file[at..at + block_size].copy_from(buffer)
+  }
+
+  write_file("a.bin", file)
+}
+
+fn keeps_nothing(design: Design) -> Bool {
+  every address in 0..design.claimed {
+    if model.cell_of(design, address) is some(cell) {
+      model.flaws_of(design, cell).any(flaw => flaw is :dead | :noise)
+    }
+  }
+}
+
+fn check_against_simulator(design: Design, plan: Plan) {
+  // On a command line, --stuck-high outranks --stuck-low, whichever comes first.
+  defects = design.defects.sorted_by(defect => defect.flaw is :stuck(_, true))
+  var simulated = SimulatedCard(Design { ..design, defects })
+  expected = run_command(arguments_for(design, plan))
+  has_retest = expected.stdout.contains("  stuck  ") or expected.stdout.contains("  flipped  ")
+  var rounds = List.filled_by(plan.passes, i => "pass {i + 1} of {plan.passes}")
+  if has_retest { rounds.append(["retest 1 of 2", "retest 2 of 2"]) }
+
+  remove_file("a.bin")
+  remove_file("a.rec")
+  step = "{4 * design.claimed}K --file a.bin --record a.rec"
+  for round in rounds {
+    before = read_file_bytes("a.bin") else []
+    expect run_command("{step} --passes {plan.passes} --seed {plan.seed}") == wrote(round)
+    replug(edit simulated, before)
+    if keeps_nothing(design) { return expect_refusal(step, "wrong card") }
+  }
+
+  stdout = "{expected.stdout}Blocks and bytes count from the start of the file.\n"
+  for _ in 0..2 {
+    expect run_command(step) == CommandResult { ..expected, stdout }
+  }
+}
+
+test "a file gets the same report as a simulated card that reads the same" (
+  sample: Sample,
+  hits_labels: Bool,
+) with scenarios {
+  aimed = if hits_labels { sample.aimed_at_labels() } else { sample }
+  with_tool(() => check_against_simulator(aimed.design(), aimed.plan()))
+}
+
+test "a file gets the simulator's report for every pair of flaws" with scenarios {
+  design = each(paired_flaws().filter(paired => paired.claimed == 6))
+  with_tool(() => check_against_simulator(design, Plan { passes: 3 }))
+}
+
+// Inverts a bit of the block, as it's stored.
+fn damage(address: Int) {
+  var file = contents_of("a.bin")
+  file[address * block_size + 100] ^= 1
+  write_file("a.bin", file)
+}
+
+test "a retest that finds nothing of the test looks at the rest of the file" with scenarios {
+  with_tool(() => {
+    take_steps(1)
+    damage(0)
+    take_steps(2)
+    write_file("zeros", [u8(0); 16_384])
+    expect_refusal("16K --file zeros --record a.rec", "wrong card")
+
+    write_file("a.bin", concat([[u8(0); block_size], contents_of("a.bin")[block_size..]]))
+    expect run_command(command) == wrote("retest 2 of 2")
+    expect run_command(command).stdout.lines()[5] == "  0  lost       reads as blank"
   })
 }
