@@ -104,9 +104,12 @@ fn create(file: Path, plan: Plan) {
   io.save_new(file, block.build(Label { address: 0, pass: 1, seed: plan.seed }))
 }
 
+// The record is saved before any write, even if it's unchanged, since an interrupted save can be
+// visible without being durable.
 fn carry_on(take state: Record, file: Path, record_path: Path) -> Progress {
   is_first_step = state.survey.round() == :pass(1) and not state.is_written
   if is_first_step and not io.exists(file) {
+    _lock = record.save(record_path, state)
     create(file, state.survey.plan)
     return write(state, io.open_to_write(file, create: false), record_path)
   }
@@ -118,14 +121,21 @@ fn carry_on(take state: Record, file: Path, record_path: Path) -> Progress {
   if not reads_all { card.search() }
   if not card.is_traced { fail Refusal.wrong_card }
 
-  // This is saved even if nothing was read, since an interrupted save may not have been durable.
   state.is_written = false
   _lock = record.save(record_path, state)
   if state.survey.is_finished() { return finish(state) }
 
   target = io.open_to_write(file, create: false)
   if not target.stat().is_same_file(card.file.stat()) { fail target.error(:changed) }
+  if is_first_step { restart(file, target, state.survey.claimed) }
   write(state, target, record_path)
+}
+
+// Takes the file back to how `create` leaves it. If a flush failed, the space that the file had
+// just gained may lose whatever is written there until it's cut off.
+fn restart(file: Path, target: io.File, claimed: BlockCount) {
+  if target.size() <= claimed * block_size { target.resize(block_size) }
+  io.sync_parent(file)
 }
 
 fn open_file(file: Path) -> io.File {

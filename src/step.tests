@@ -1,7 +1,9 @@
 // These run the real main on a simulated machine, whose disk stands for both the card and the
 // computer.
+import sim
 import server/scenarios {
-  CommandResult, main_host, read_file, read_file_bytes, remove_file, run_command, write_file,
+  power_loss, CommandResult, main_host, read_file, read_file_bytes, remove_file, run_command,
+  write_file,
 }
 import ./block { block_size }
 import ./card { Card }
@@ -279,5 +281,109 @@ test "a retest that finds nothing of the test looks at the rest of the file" wit
     write_file("a.bin", concat([[u8(0); block_size], contents_of("a.bin")[block_size..]]))
     expect run_command(command) == wrote("retest 2 of 2")
     expect run_command(command).stdout.lines()[5] == "  0  lost       reads as blank"
+  })
+}
+
+// Only what has been flushed survives from one step to the next.
+fn finish_test() -> CommandResult {
+  for _ in 0..5 {
+    ran = run_command(command)
+    if ran.exit_code != 4 { return ran }
+    power_loss()
+  }
+
+  panic("too many steps")
+}
+
+test "however a step is interrupted, a healthy card is never faulted" with scenarios {
+  with_tool(() => {
+    take_steps(each(0..3))
+    expect simulate(() => run_command(command)).exit_code != 1
+    expect finish_test() == CommandResult { stdout: healthy }
+  })
+}
+
+test "a healthy card isn't faulted if a flush fails, and the next try is interrupted"
+    with scenarios {
+  with_tool(() => {
+    (steps, syncs) = each((0, 7), (1, 5))
+    take_steps(steps)
+    good_syncs = each(0..=syncs)
+    main_host().edit_disk(disk => { disk.syncs_before_failure = good_syncs })
+    expect run_command(command).exit_code == if good_syncs < syncs { 2 } else { 4 }
+    main_host().edit_disk(disk => { disk.syncs_before_failure = none })
+
+    expect simulate(() => run_command(command)).exit_code != 1
+    expect finish_test() == CommandResult { stdout: healthy }
+  })
+}
+
+test "however a step is interrupted, the damage that it was due to read is reported"
+    with scenarios {
+  with_tool(() => {
+    // A wrong bit in pass 1 brings on the retests, so that each kind of step gets its turn.
+    take_steps(1)
+    damage(1)
+    take_steps(each(0..4))
+    file = contents_of("a.bin")
+    write_file("a.bin", concat([file[..4096 + 512], [u8(0); 3584], file[8192..]]))
+
+    _ = simulate(() => run_command(command))
+    ran = finish_test()
+    expect ran.exit_code == 1 and ran.stdout.contains("FAULTY: 1 block ")
+    expect ran.stdout.contains("  1  torn       has 1 of 8 sectors from the latest write")
+  })
+}
+
+test "however a step is interrupted, no other file is overwritten next" with scenarios {
+  with_tool(() => {
+    write_file("photo.jpg", "a photo")
+    write_file("zeros", [u8(0); 16_384])
+    take_steps(each(0, 1))
+    _ = simulate(() => run_command(command))
+    for other in ["photo.jpg", "zeros"] {
+      before = contents_of(other)
+      expect is_refusal(run_command("16K --file {other} --record a.rec"), "exists")
+      expect contents_of(other) == before
+    }
+  })
+}
+
+test "an error at any file operation exits with 2, and isn't a finding" with scenarios {
+  with_tool(() => {
+    take_steps(each(0..3))
+    failing_call = each(0..80)
+    main_host().edit_disk(disk => { disk.failing_calls = [failing_call] })
+    ran = run_command(command)
+    was_reached = main_host().edit_disk(disk => disk.failing_calls.pop() is none)
+    if failing_call == 79 { expect not was_reached }
+
+    // The lookups that compare the two paths are allowed to fail.
+    expect ran.exit_code is 0 | 4 or (was_reached and is_refusal(ran, "repeat this command"))
+    expect finish_test() == CommandResult { stdout: healthy }
+  })
+}
+
+test "a full card stops a step until there's room" with scenarios {
+  with_tool(() => {
+    main_host().edit_disk(disk => { disk.max_file_size = 8192 })
+    for _ in 0..2 {
+      expect is_refusal(run_command(command), "repeat this command")
+    }
+
+    main_host().edit_disk(disk => { disk.max_file_size = 16_384 })
+    expect run_command(command) == wrote("pass 1 of 2")
+    expect finish_test() == CommandResult { stdout: healthy }
+  })
+}
+
+test "a first step that's carried on leaves bytes past its size alone" with scenarios {
+  with_tool(() => {
+    main_host().edit_disk(disk => { disk.max_file_size = 8192 })
+    expect run_command(command).exit_code == 2
+    main_host().edit_disk(disk => { disk.max_file_size = 20_000 })
+    write_file("a.bin", concat([contents_of("a.bin")[..4096], [u8(0); 12_288], "and more"]))
+    expect finish_test() == CommandResult { stdout: healthy }
+    expect contents_of("a.bin")[16_384..] == "and more".bytes
   })
 }
