@@ -2,8 +2,8 @@
 // computer.
 import sim
 import server/scenarios {
-  power_loss, CommandResult, main_host, read_file, read_file_bytes, remove_file, run_command,
-  write_file,
+  power_loss, CommandResult, check_concurrent, main_host, read_file, read_file_bytes, remove_file,
+  run_command, write_file,
 }
 import ./block { block_size }
 import ./card { Card }
@@ -385,5 +385,38 @@ test "a first step that's carried on leaves bytes past its size alone" with scen
     write_file("a.bin", concat([contents_of("a.bin")[..4096], [u8(0); 12_288], "and more"]))
     expect finish_test() == CommandResult { stdout: healthy }
     expect contents_of("a.bin")[16_384..] == "and more".bytes
+  })
+}
+
+test "two steps at once end as if they had taken turns" with scenarios {
+  with_tool(() => {
+    take_steps(each(0..3))
+    check_concurrent(command, command, busy: ["another step is running", "already exists"])
+  })
+}
+
+test "once a step has changed anything, no other gets in until it's done" with scenarios {
+  with_tool(() => {
+    take_steps(each(0, 1))
+    start = files()
+    operation = each(1..=80)
+    (first, second) = sim.pause_at_file_operation(
+      operation,
+      1m,
+      () => run_command(command),
+      _ => if read_file_bytes("a.rec") != start.get("a.rec")
+          or files().get("a.bin") != start.get("a.bin") {
+        expect_refusal(command, "another step is running")
+      },
+    )
+
+    if operation == 80 { expect second is none }  // So no operation was left out.
+    expect first.exit_code == 4 and finish_test() == CommandResult { stdout: healthy }
+  })
+}
+
+test "two cards can be tested at once, but not through one file" with scenarios {
+  with_tool(() => {
+    check_concurrent(command, "16K --file {each("a.bin", "b.bin")} --record b.rec --seed 8")
   })
 }
