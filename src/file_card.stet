@@ -4,6 +4,7 @@ import ./block { Block, block_size }
 import ./card { Card, History }
 import ./signature { Signature }
 import ./span { Address, BlockCount }
+import ./survey { Survey }
 
 pub type FileCard {
   pub readonly file: io.File,
@@ -14,6 +15,11 @@ pub type FileCard {
 
 pub fn FileCard.new(take file: io.File, signature: Signature) -> FileCard {
   FileCard { file, signature }
+}
+
+// For a file that an earlier run wrote the survey's round to. Proofs take that on trust.
+pub fn FileCard.written_by(survey: Survey, take file: io.File) -> FileCard {
+  FileCard { file, signature: survey.signature(), past: proof_only(survey.history_once_written()) }
 }
 
 pub FileCard is Card {

@@ -115,7 +115,7 @@ fn carry_on(take state: Record, file: Path, record_path: Path) -> Progress {
   }
 
   // It's opened just to read, since a card that has turned read-only can still take its last step.
-  var card = FileCard(open_file(file), state.survey.signature())
+  var card = FileCard.written_by(state.survey, open_file(file))
   reads_all = state.is_written and state.survey.round() is :pass(_)
   if state.is_written { state.survey.read_back(edit card) }
   if not reads_all { card.search() }

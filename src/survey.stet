@@ -7,7 +7,7 @@ import ./card { Card, History }
 import ./diagnosis
 import ./findings { Findings }
 import ./signature { Signature }
-import ./span { Address, BlockCount, Span, covers }
+import ./span { Address, BlockCount, Span, covers, max_blocks }
 import ./stretch
 import ./suspects { Suspects }
 
@@ -67,6 +67,19 @@ pub fn Survey.write(self, edit card: any Card) { fill(edit card, @spans(), @pass
 // Reads what `write` wrote, and moves on to the next round.
 pub fn Survey.read_back(edit self, edit card: any Card) {
   require not @is_finished()
+  proved require is_filled(card.history().written, @spans(), @pass(), @plan.seed)
+
+  // Everything that's due is read. From then on, a block is in doubt if it was before or has read
+  // wrong, and only then.
+  claim if succeeds {
+    had_pass(card.history(), (old self).spans(), (old self).pass(), @plan.seed)
+  }
+
+  claim if succeeds and (old card).history().readings.is_empty() {
+    every a: Address {
+      @doubts(a) == ((old self).doubts(a) or card.history().was_wrong_at(a))
+    }
+  }
 
   (spans, pass) = (@spans(), @pass())
   if @round() is :pass(_) {
@@ -80,6 +93,7 @@ pub fn Survey.read_back(edit self, edit card: any Card) {
 
 pub fn Survey.outcome(take self) -> Outcome {
   require @is_finished()
+  claim every a: Address { result.findings.has_failed(a) == (old self).doubts(a) }
 
   var findings = take @findings
   @suspects.settle(@retest, edit findings)
@@ -126,7 +140,6 @@ pub fn run(edit card: any Card, plan: Plan) -> Outcome {
 
   var survey = Survey(card.claimed_blocks(), plan)
   while not survey.is_finished() {
-    // Until the retest settles it, a block that read wrong has either failed or is a suspect.
     invariant survey.claimed == (old card).claimed_blocks() and survey.plan == plan
     invariant every a: Address { survey.state(card).agrees_at(a) }
     invariant has_strays(survey.findings, card.history())
@@ -227,7 +240,30 @@ fn check(
   }
 }
 
-// These are the terms of the claims on `run`.
+// These are the terms of the claims above.
+
+// Until the retest settles it, a block that read wrong has either failed or is a suspect.
+pub spec fn Survey.doubts(self, address: Address) -> Bool {
+  @findings.has_failed(address) or @suspects.has(address)
+}
+
+// What a later run takes a card to hold, once this round has been written.
+pub spec fn Survey.history_once_written(self) -> History {
+  claim is_filled(result.written, @spans(), @pass(), @plan.seed) and result.readings.is_empty()
+
+  History { written: blocks_below(max_blocks, @pass(), @plan.seed), readings: [] }
+}
+
+spec fn blocks_below(end: Int, pass: Pass, seed: u64) -> SpecMap<Address, Block> {
+  require 0 <= end <= max_blocks
+  claim every address: Address {
+    if address < end { holds(result, Label { address, pass, seed }) }
+  }
+
+  if end == 0 { return SpecMap() }
+  last = Label { address: end - 1, pass, seed }
+  blocks_below(end - 1, pass, seed).with_entry(last.address, block.build(last))
+}
 
 spec fn is_sound(span: Span, history: History) -> Bool {
   every address in span.first..span.end { not history.was_wrong_at(address) }

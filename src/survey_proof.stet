@@ -28,6 +28,8 @@ spec fn follows(was: State, now: State, spans: [Span]) -> Bool {
     and every a: Address {
       if covers(spans, a) {
         (if was.history.was_wrong_at(a) { now.history.was_wrong_at(a) })
+          and (if was.findings.has_failed(a) { now.findings.has_failed(a) })
+          and (if was.suspects.has(a) { now.suspects.has(a) })
           and (if was.agrees_at(a) { now.agrees_at(a) })
       } else {
         now.history.was_wrong_at(a) == was.history.was_wrong_at(a)
