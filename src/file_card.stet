@@ -12,6 +12,11 @@ pub type FileCard {
   pub readonly is_traced: Bool = false,  // Whether a read has shown that the file is this test's.
   past: ProofOnly<History> = proof_only(History()),
 }
+  claim if @is_traced { @has_shown_signature() }
+
+pub spec fn FileCard.has_shown_signature(self) -> Bool {
+  any reading in @past.readings { @signature.is_on(reading.found, reading.address) }
+}
 
 pub fn FileCard.new(take file: io.File, signature: Signature) -> FileCard {
   FileCard { file, signature }

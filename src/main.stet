@@ -56,6 +56,20 @@ fn main() -> u8 {
 }
 
 fn take_step(request: Request, file: Path, record: Path) -> u8 {
+  // A refusal or an error exits with 2, and prints nothing that could pass for a verdict.
+  claim if step.run failed _ { result == 2 and io.write_stdout never called }
+  claim every step.run(_, _, _) returned progress {
+    result
+      == if io.write_stdout failed _ {
+        3
+      } else {
+        match progress {
+          :wrote(_, _) => 4
+          :finished(_, outcome) => if outcome.findings.runs.is_empty() { 0 } else { 1 }
+        }
+      }
+  }
+
   progress = step.run(request, file, record) catch e {
     return match e {
       Refusal(why) => io.report(2, "cardtruth: {why}")

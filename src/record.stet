@@ -24,6 +24,8 @@ Record is Bytes { is_saved = true }
 pub type Lock { file: io.File }
 
 fn encode(record: Record) -> List<u8> {
+  claim decode(result) == record
+
   body = bytes.encode(record)
   concat([magic, crc.crc64(0, body).le_bytes(), body])
 }

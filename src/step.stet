@@ -5,7 +5,7 @@ import io
 import ./block { Label, block_size }
 import ./file_card { FileCard }
 import ./record { Record }
-import ./span { BlockCount }
+import ./span { Address, BlockCount }
 import ./survey { Outcome, PassCount, Plan, Round, Survey }
 
 // What the command line asks for.
@@ -45,6 +45,16 @@ pub Refusal is Shown {
 }
 
 pub fn run(request: Request, file: Path, record_path: Path) -> Progress {
+  // Blocks are only written through `write`, to a file that this step has created or traced.
+  claim never uses FileCard.write except [write]
+  claim before write(_, _, _) { io.save_new returned _ or confirm returned _ }
+  claim before io.File.resize(_, _) { confirm returned _ }
+
+  // By then the record has all that's known, and says that the card isn't ready to be read.
+  claim before write(state, _, _) {
+    last record.save(_, saved, _) returned _ and identical(saved, state) and not saved.is_written
+  }
+
   if is_one_file(file, record_path) { fail Refusal.one_file }
   if not io.exists(record_path) { return begin(request, file, record_path) }
 
@@ -107,6 +117,19 @@ fn create(file: Path, plan: Plan) {
 // The record is saved before any write, even if it's unchanged, since an interrupted save can be
 // visible without being durable.
 fn carry_on(take state: Record, file: Path, record_path: Path) -> Progress {
+  // A round is read back if it was written in full, and only then. That comes before any save.
+  claim if not (old state).is_written { Survey.read_back never called }
+  claim before record.save(_, _, _) {
+    if (old state).is_written { Survey.read_back returned _ and confirm returned _ }
+  }
+
+  // No doubt about a block is dropped.
+  claim before record.save(_, saved, _) {
+    every a: Address {
+      if (old state).survey.doubts(a) { saved.survey.doubts(a) }
+    }
+  }
+
   is_first_step = state.survey.round() == :pass(1) and not state.is_written
   if is_first_step and not io.exists(file) {
     _lock = record.save(record_path, state)
@@ -119,7 +142,7 @@ fn carry_on(take state: Record, file: Path, record_path: Path) -> Progress {
   reads_all = state.is_written and state.survey.round() is :pass(_)
   if state.is_written { state.survey.read_back(edit card) }
   if not reads_all { card.search() }
-  if not card.is_traced { fail Refusal.wrong_card }
+  confirm(card)
 
   state.is_written = false
   _lock = record.save(record_path, state)
@@ -138,6 +161,12 @@ fn restart(file: Path, target: io.File, claimed: BlockCount) {
   io.sync_parent(file)
 }
 
+fn confirm(card: FileCard) {
+  claim if succeeds { card.has_shown_signature() }
+
+  if not card.is_traced { fail Refusal.wrong_card }
+}
+
 fn open_file(file: Path) -> io.File {
   file_details.open_regular_file(file) catch e {
     if e.reason is :missing | :not_folder { fail Refusal.file_missing }
@@ -147,6 +176,10 @@ fn open_file(file: Path) -> io.File {
 }
 
 fn write(take state: Record, take target: io.File, record_path: Path) -> Progress {
+  // The record only says that a round is written once all of it has been flushed.
+  claim before io.File.sync(_) { Survey.write returned _ }
+  claim before record.save(_, _, _) { io.File.sync returned _ }
+
   var card = FileCard(target, state.survey.signature())
   state.survey.write(edit card)
   card.file.sync()
