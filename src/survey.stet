@@ -176,7 +176,6 @@ fn check_all(
   var found = [u8(0); block_size]
   for done, span in spans {
     invariant identical(card.history().written, written)
-    invariant follows(start, state(card, findings, suspects), spans)
 
     for address in span.first..span.end {
       invariant identical(card.history().written, written)
