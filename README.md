@@ -1,11 +1,67 @@
 # cardtruth
 
-Fills a simulated memory card with 4 KiB blocks that identify themselves, reads them back, and says
-how the card is faulty and which stretch of it is sound. A block follows from its address, pass and
-seed, and is sealed with a CRC-64, so no reference copy is kept. Every second pass inverts every bit.
-The format is at the top of src/block.stet.
+Fills a memory card with 4 KiB blocks that identify themselves, reads them back, and says how the
+card is faulty and which stretch of it is sound. The card is either one that's plugged in, or a
+simulated one. A block follows from its address, pass and seed, and is sealed with a CRC-64, so no
+reference copy is kept. Every second pass inverts every bit. The format is at the top of
+src/block.stet.
 
     $ stet build -o tmp/cardtruth
+
+## Testing a card that's plugged in
+    cardtruth SIZE --file FILE --record RECORD
+
+The test goes through FILE, an ordinary file that it creates on the card. RECORD is a small file that
+holds the progress and the findings, so keep it off the card. The computer's cache would answer for
+the card, so the test goes in steps, and you unplug the card between them. A step can wait overnight.
+
+1. Plug in the card, and see how much space is free on it. An empty card gets the fullest test. Choose
+   a SIZE that's a little less, such as `29G` or `29500M`.
+2. Make a folder on the card for FILE. Then if the card isn't mounted, the command fails, and doesn't
+   test the computer's own disk.
+3. Run the command. Neither file may exist yet.
+
+       $ tmp/cardtruth 29G --file /media/card/test/blocks --record card.rec
+       Wrote pass 1 of 2. Unplug the card, plug it in again, and repeat this command.
+
+4. Eject the card, unplug it, plug it in again, and repeat the command. If the card turns up at
+   another path, change FILE to match.
+5. Do that until you get a report, like the one in the next section. That takes three runs, or five
+   if blocks with wrong bits need their two retests. Repeating the command then gives the report
+   again, even without the card.
+6. Delete both files when you're done with them. The program doesn't.
+
+`--passes N` adds passes. Each test draws its own seed, so that two cards can't be confused, unless
+you give `--seed N`. Later steps take both from RECORD, and are refused if SIZE or either option
+doesn't match it.
+
+| Exit code | Meaning |
+|-|-|
+| 4 | A pass was written. Unplug the card, plug it in again, and repeat the command. |
+| 0, 1 | The test is over, and the card is healthy (0) or faulty (1). |
+| 2 | The step was refused and changed nothing, or it met an error. Standard error says why. |
+| 3 | The step was taken, but its line or report couldn't be printed. |
+
+An error, as from a full or pulled card, isn't a finding. After one, or if the program is killed, put
+the cause right, unplug the card and plug it in again, and repeat the command. To start over, as with
+a smaller SIZE, delete both files.
+
+If nothing in FILE can be traced to this test, the step is refused and FILE isn't touched. Either
+it's the wrong card, or it's the right one and keeps nothing.
+
+### Limits
+- The program can't tell whether the card was unplugged. If it wasn't, a bad card may pass.
+- Only the space that FILE takes is tested. A file system may limit that, as FAT32 does to just under
+  4G.
+- The file system chooses where that space lies. Blocks and bytes count from the start of FILE, so
+  the stretch isn't a place on the card, and can't be used to partition it.
+- A card that always gives an error at some block gets no report.
+- It has only been tried on ordinary files, and not on a real card. Devices are refused.
+
+For a healthy card, memory and RECORD don't grow with SIZE. On a server's own disk, the three steps of
+a 16G test took 21, 25 and 8 seconds, with 2 MB of memory and a RECORD of 79 bytes.
+
+## Testing a simulated card
     $ tmp/cardtruth 1G --real 64M --stuck-low 700=12
     Tested 262144 blocks (1.0 GiB) in 2 passes, with seed 1.
     FAULTY: 245761 blocks (960.0 MiB) failed.
@@ -43,7 +99,7 @@ and that isn't checked beforehand. They're usually small, but a report of 3 mill
 500 MB, and a 256M card with 512 stuck bits in every block took 2.8 GB.
 
 ## What's proved
-Of a whole test, for any card that the simulator can be, and any passes and seed:
+Of a whole simulated test, for any card that the simulator can be, and any passes and seed:
 - In each pass, every address is read while that pass's block is the last one written to every
   address.
 - A block has failed if any read of it differed from what was last written there, and only then.
@@ -55,6 +111,22 @@ Of a whole test, for any card that the simulator can be, and any passes and seed
 - The report is made from the passes and seed that were run, and from what they found.
 - Once a card is tested, the exit code is 3 if the report couldn't be written. Otherwise it's 1 if a
   block failed, and 0 if none did.
+
+Of a step on a card that's plugged in:
+- No block is written until the step has created FILE, or has traced something that it read to this
+  test. What can be traced, and that it's the same file that's written, are only tested.
+- A round is read back only if RECORD says that it was written, and RECORD only says so after the
+  writing and a flush have succeeded.
+- Reading a round back covers every block that's due. A block is then in doubt if it was before or
+  read wrong, and only then. In the end, just the blocks in doubt have failed.
+- If a round is due, nothing is saved until it has been read back, and no block is written until
+  RECORD has been saved. No save drops a doubt that RECORD had.
+- A record's bytes read back as the record that was saved.
+- The exit code is 2 for a refusal or an error, with nothing printed on standard output. Otherwise
+  it's 3 if the output was lost, 4 after writing, and 1 or 0 for a report with findings or without.
+
+Each of those is about one run. That the runs add up to a whole test, whatever interrupts them, is
+only tested.
 
 Of the parts:
 - A block that reads back unchanged is never diagnosed as faulty, and any other always is.
@@ -84,3 +156,12 @@ On generated cards alone, random data is stored in the recommended stretch and r
 tests check that a pair of passes sets every bit both ways, that a wrong bit breaks the seal, and
 that a damaged label doesn't change a diagnosis, within the limit in NOTES.md. A few fixed cards are
 larger, up to 8G.
+
+For a card that's plugged in, on a simulated disk (src/step.tests):
+- A file that reads as a generated card does gets that card's report, byte for byte. Both take their
+  rounds by the same code.
+- With a kill, a power cut or an error at the file operations of a step, a healthy card is never
+  faulted, damage that was due to be read is reported, and no other file is overwritten.
+- Each refusal changes nothing, and two steps at once end as if they had taken turns.
+
+test/file.sh takes the built program through its steps on real files, up to 256M.
