@@ -55,6 +55,11 @@ pub fn run(request: Request, file: Path, record_path: Path) -> Progress {
     last record.save(_, saved, _) returned _ and identical(saved, state) and not saved.is_written
   }
 
+  claim before io.save_new(_, _, _) { record.save returned _ }
+  claim before record.save(_, saved, _) {
+    if saved.is_written { Survey.write returned _ }
+  }
+
   if is_one_file(file, record_path) { fail Refusal.one_file }
   if not io.exists(record_path) { return begin(request, file, record_path) }
 
