@@ -1,7 +1,10 @@
 # Notes
 
 ## Open questions
-None.
+- Should `--clean` delete a FILE that holds nothing of this test? The ticket says to delete FILE when
+  the command is repeated, but by then that name may be a photo, or a later test's file. Rule 8 wins:
+  it's treated as a FILE that can't be deleted. So if a card loses every trace of the test after its
+  last step, FILE has to be deleted by hand.
 
 ## Rules that must always hold
 1. A healthy card is never faulted.
@@ -13,11 +16,13 @@ None.
 6. Stale data, wrapped addresses, torn blocks and stuck bits are each called by their own name,
    within the limits below for a block with several faults.
 7. The pattern that's named is true of the card.
-8. A file that holds nothing of this test is never overwritten.
+8. A file that holds nothing of this test is never overwritten or deleted.
 9. However the steps are interrupted, a healthy card is never faulted, and damage that a step was due
-   to read is never written over before it's on record.
+   to read is never written over or deleted before it's on record.
 10. The same reads from a file give the same findings and stretch as they would on a simulated card.
 11. A refused step leaves no file changed or created.
+12. A test's findings, stretch and verdict are the same with `--clean` as without it.
+13. `Deleted the test's file.` is printed only by a run that deleted the file.
 
 ## Other rules
 - K, M, G and T are powers of 1,024, with or without a B, and a size is a whole number of blocks.
@@ -58,5 +63,11 @@ None.
 - FILE is created with block 0 in it, so that even an interrupted first step can trace it.
 - If FILE's folder is missing at the first step, or its name is invalid, no RECORD is left behind.
 - Either path may be a link to an ordinary file.
-- Once the test is finished, nothing is asked of FILE but that it isn't RECORD.
-- A step whose line or report can't be printed exits with 3. The step still counts.
+- Once the test is finished, the report asks nothing of FILE but that it isn't RECORD. `--clean` only
+  deletes an ordinary file that can be traced as it could at the last step. It deletes all of it, even
+  bytes past SIZE.
+- A link that FILE names is left in place by `--clean`. One that leads nowhere counts as a FILE that's
+  already gone, and so does a card that isn't plugged in. Standard error says nothing of those.
+- If FILE was deleted but that couldn't be flushed to the card, it counts as not deleted.
+- A step whose line or report can't be printed exits with 3. The step still counts, and `--clean`
+  still deletes FILE.
