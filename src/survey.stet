@@ -54,12 +54,18 @@ fn Survey.pass(self) -> Pass {
   }
 }
 
+fn Survey.last_pass(self) -> Pass {
+  if @suspects.is_empty() { @plan.passes } else { @plan.passes.round_up(2) + retests }
+}
+
 fn Survey.spans(self) -> List<Span> {
   if @round() is :pass(_) { [Span { first: 0, end: @claimed }] } else { @suspects.spans() }
 }
 
+// A finished survey has no round of its own, so it keeps the signature of its last.
 pub fn Survey.signature(self) -> Signature {
-  Signature { seed: @plan.seed, claimed: @claimed, passes: @plan.passes, latest: @pass() }
+  latest = if @is_finished() { @last_pass() } else { @pass() }
+  Signature { seed: @plan.seed, claimed: @claimed, passes: @plan.passes, latest }
 }
 
 pub fn Survey.write(self, edit card: any Card) { fill(edit card, @spans(), @pass(), @plan.seed) }

@@ -261,3 +261,16 @@ test "only wrong bits add the two retest rounds" {
   expect rounds_of(flawed([:dead]), Plan { passes: 3 }) == passes
   expect rounds_of(flawed([:flip(9)]), Plan { passes: 3 }) == passes + [:retest(1), :retest(2)]
 }
+
+test "a finished survey keeps the signature of its last round" {
+  design = flawed([each(Flaw.dead, Flaw.flip(9))])
+  var survey = Survey(design.claimed, Plan { passes: each(2, 3) }), card = SimulatedCard(design)
+  var last = survey.signature()
+  while not survey.is_finished() {
+    last = survey.signature()
+    survey.write(edit card)
+    survey.read_back(edit card)
+  }
+
+  expect survey.signature() == last
+}
