@@ -6,6 +6,7 @@ import unix { Machine }
 import ./block { block_size }
 import ./options { Options }
 import ./report
+import ./signature { Signature }
 import ./simulator { Design, SimulatedCard }
 import ./span { Address, Span }
 import ./step { Refusal, Request }
@@ -20,8 +21,9 @@ fn main() -> u8 {
 
   // The report gives the plan that was run, and its outcome.
   claim before report.render(plan, outcome) {
-    test_card(_, plan) returned outcome
-      or any step.run(_, _, _) returned progress { progress == :finished(plan, outcome) }
+    test_card(_, plan) returned outcome or any step.run(_, _, _) returned progress {
+      progress is :finished(ran, found, _) and ran == plan and found == outcome
+    }
   }
 
   // It only skips the test if it exits with 2, or reading the command line ended the run.
@@ -33,7 +35,7 @@ fn main() -> u8 {
       return cli.report(cli.invalid("cardtruth", "--file can't go with a simulated card's options"))
     }
 
-    return take_step(options.request(), file.path(), record.path())
+    return take_step(options.request(), file.path(), record.path(), options.clean)
   }
 
   design = options.design() catch e {
@@ -55,7 +57,7 @@ fn main() -> u8 {
   print(report.render(options.plan(), outcome), verdict(outcome))
 }
 
-fn take_step(request: Request, file: Path, record: Path) -> u8 {
+fn take_step(request: Request, file: Path, record: Path, should_clean: Bool) -> u8 {
   // A refusal or an error exits with 2, and prints nothing that could pass for a verdict.
   claim if step.run failed _ { result == 2 and io.write_stdout never called }
   claim every step.run(_, _, _) returned progress {
@@ -65,7 +67,7 @@ fn take_step(request: Request, file: Path, record: Path) -> u8 {
       } else {
         match progress {
           :wrote(_, _) => 4
-          :finished(_, outcome) => if outcome.findings.runs.is_empty() { 0 } else { 1 }
+          :finished(_, outcome, _) => if outcome.findings.runs.is_empty() { 0 } else { 1 }
         }
       }
   }
@@ -79,8 +81,18 @@ fn take_step(request: Request, file: Path, record: Path) -> u8 {
 
   match progress {
     :wrote(plan, round) => print(report.next_step(plan, round), 4)
-    :finished(plan, outcome) =>
-      print(report.render(plan, outcome) + report.file_note, verdict(outcome))
+    :finished(plan, outcome, signature) => {
+      is_deleted = should_clean and try_to_clean(signature, file, record)
+      print(report.render(plan, outcome) + report.file_notes(is_deleted), verdict(outcome))
+    }
+  }
+}
+
+// Returns whether this run deleted the file. A failure is logged, and doesn't hold up the report.
+fn try_to_clean(signature: Signature, file: Path, record: Path) -> Bool {
+  step.clean(signature, file, record) catch e {
+    Log.line("cardtruth: couldn't delete the test's file: {e}")
+    false
   }
 }
 

@@ -29,9 +29,11 @@ pub type Options {
   seed: u64?,                          // chooses the blocks' contents (1, or random with --file)
   pub file: cli.File?,                 // the file to create and test, on the card
   pub record: cli.File?,               // where to keep that test's progress, off the card
+  pub clean: Bool,                     // delete FILE once the test is over
 }
   where (real else size).blocks <= size.blocks, "--real is more than the card claims",
-    (file is none) == (record is none), "--file and --record have to be given together"
+    (file is none) == (record is none), "--file and --record have to be given together",
+    not clean or file is not none or record is not none, "--clean needs --file and --record"
 
 pub Options is cli.Cli {
   size as "SIZE"

@@ -22,8 +22,12 @@ pub fn render(plan: Plan, outcome: Outcome) -> Text {
   text
 }
 
-// The report of a test that went through a file ends with this.
-pub const file_note = "Blocks and bytes count from the start of the file.\n"
+// The report of a test that went through a file ends with these.
+pub fn file_notes(is_deleted: Bool) -> Text {
+  var text = "Blocks and bytes count from the start of the file.\n"
+  if is_deleted { text.add("Deleted the test's file.\n") }
+  text
+}
 
 pub fn next_step(plan: Plan, written: Round) -> Text {
   what = match written {

@@ -1,17 +1,20 @@
 // Takes one step in the test of a card that's plugged in: it reads back one round, and writes the
 // next. The record is saved between the two, and again once the writing has reached the card.
+import file_changes
 import file_details
 import io
+import unix { Metadata }
 import ./block { Label, block_size }
 import ./file_card { FileCard }
 import ./record { Record }
+import ./signature { Signature }
 import ./span { Address, BlockCount }
 import ./survey { Outcome, PassCount, Plan, Round, Survey }
 
 // What the command line asks for.
 pub data Request { claimed: BlockCount, passes: PassCount?, seed: u64? }
 
-pub type Progress = wrote(Plan, Round) | finished(Plan, Outcome)
+pub type Progress = wrote(Plan, Round) | finished(Plan, Outcome, Signature)
 
 pub type Refusal =
   | one_file
@@ -194,6 +197,32 @@ fn write(take state: Record, take target: io.File, record_path: Path) -> Progres
 }
 
 fn finish(take state: Record) -> Progress {
-  plan = state.survey.plan
-  :finished(plan, state.survey.outcome())
+  (plan, signature) = (state.survey.plan, state.survey.signature())
+  :finished(plan, state.survey.outcome(), signature)
+}
+
+// Deletes a finished test's file. Returns false if it was already gone.
+pub fn clean(signature: Signature, file: Path, record_path: Path) -> Bool {
+  traced = trace_file(signature, file) catch Refusal.file_missing { return false }
+
+  // An interrupted save can be visible without being durable, and without the file, the last round
+  // could never be read again.
+  io.sync_parent(file_details.resolve_link(record_path))
+
+  // The search may have been long, and the name may have passed to another file meanwhile.
+  target = file_details.resolve_link(file)
+  named = file_details.metadata(target, follow: false) else return false
+  if not named.is_same_file(traced) { fail io.error(file, :changed) }
+
+  // Unlike `io.remove`, this tells us if another run got there first.
+  file_changes.remove_file(target) catch io.Error { reason: :missing, .. } { return false }
+  true
+}
+
+// Identifies the file, if it's this test's. It's closed again, since an open file keeps its space.
+fn trace_file(signature: Signature, file: Path) -> Metadata {
+  var card = FileCard(open_file(file), signature)
+  card.search()
+  confirm(card)
+  file_details.metadata_of(card.file)
 }

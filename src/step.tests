@@ -420,3 +420,77 @@ test "two cards can be tested at once, but not through one file" with scenarios 
     check_concurrent(command, "16K --file {each("a.bin", "b.bin")} --record b.rec --seed 8")
   })
 }
+
+const deleted_line = "Deleted the test's file.\n"
+const cleaned = "{healthy}{deleted_line}"
+const clean_command = "{command} --clean"
+
+test "--clean may be given at every step, or only afterward" with scenarios {
+  larger = """
+    Tested 8 blocks (32.0 KiB) in 2 passes, with seed 8.
+    HEALTHY: every block read back as it was written.
+
+    Largest sound stretch: 0-7, which is 8 blocks (32.0 KiB) from byte 0.
+    Blocks and bytes count from the start of the file.
+
+    """
+  with_tool(() => {
+    expect run_command(clean_command) == wrote("pass 1 of 2")
+    expect run_command(clean_command) == wrote("pass 2 of 2")
+    expect run_command(clean_command) == CommandResult { stdout: cleaned }
+    expect files().keys() == ["a.rec"]
+    expect run_command(clean_command) == CommandResult { stdout: healthy }
+
+    next = "32K --file a.bin --record b.rec --seed 8"
+    expect run_command("{next} --clean") == wrote("pass 1 of 2")
+    expect run_command(next) == wrote("pass 2 of 2")
+    expect run_command(next) == CommandResult { stdout: larger }
+    expect run_command("{next} --clean") == CommandResult { stdout: "{larger}{deleted_line}" }
+    expect not files().has("a.bin")
+  })
+}
+
+test "a step that's refused deletes nothing" with scenarios {
+  with_tool(() => {
+    expect_refusal("16K --clean", "--clean needs --file and --record")
+    take_steps(2)
+    if each(false, true) { expect run_command(command).exit_code == 0 }
+    expect_refusal("16K --file a.bin --clean", "together")
+    expect_refusal("16K --record a.rec --clean", "together")
+    expect_refusal("{clean_command} --passes 3", "doesn't match")
+    expect_refusal("{clean_command} --dead 1", "simulated")
+    expect_refusal("16K --file a.rec --record a.rec --clean", "same")
+    expect_refusal("16K --file a.bin --record new.rec --clean", "exists")
+  })
+}
+
+// Expects a healthy card's report, with no file changed and these words on standard error.
+fn expect_kept(arguments: Str, words: Str) {
+  before = files()
+  ran = run_command(arguments)
+  expect (arguments, ran.exit_code, ran.stdout) == (arguments, 0, healthy)
+  expect ran.stderr.contains("couldn't delete the test's file: ") and ran.stderr.contains(words)
+  expect files() == before
+}
+
+test "--clean deletes no file that has nothing of the test" with scenarios {
+  with_tool(() => {
+    take_steps(2)
+    expect run_command(clean_command) == CommandResult { stdout: cleaned }
+
+    // A later test has taken the name. Another has the same seed, but is at a later pass.
+    expect run_command("16K --file a.bin --record b.rec --seed 8").exit_code == 4
+    for _ in 0..3 {
+      expect run_command("16K --file c.bin --record c.rec --seed 7 --passes 3").exit_code == 4
+    }
+
+    write_file("folder/photo.jpg", "the only copy of a wedding photo\n")
+    write_file("empty", "")
+    write_file("zeros", [u8(0); 16_384])
+    for foreign in ["a.bin", "c.bin", "b.rec", "folder/photo.jpg", "empty", "zeros"] {
+      expect_kept("16K --file {foreign} --record a.rec --clean", "has nothing of this test")
+    }
+
+    expect_kept("16K --file folder --record a.rec --clean", "ordinary")
+  })
+}
