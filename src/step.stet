@@ -3,7 +3,6 @@
 import file_changes
 import file_details
 import io
-import unix { Metadata }
 import ./block { Label, block_size }
 import ./file_card { FileCard }
 import ./record { Record }
@@ -203,26 +202,23 @@ fn finish(take state: Record) -> Progress {
 
 // Deletes a finished test's file. Returns false if it was already gone.
 pub fn clean(signature: Signature, file: Path, record_path: Path) -> Bool {
-  traced = trace_file(signature, file) catch Refusal.file_missing { return false }
+  opened = open_file(file) catch Refusal.file_missing { return false }
+  var card = FileCard(opened, signature)
+  card.search()
+  confirm(card)
 
   // An interrupted save can be visible without being durable, and without the file, the last round
   // could never be read again.
   io.sync_parent(file_details.resolve_link(record_path))
 
-  // The search may have been long, and the name may have passed to another file meanwhile.
+  // The name may have passed to another file meanwhile. That's asked while ours is open, since a
+  // new file can inherit a closed one's identity.
   target = file_details.resolve_link(file)
   named = file_details.metadata(target, follow: false) else return false
-  if not named.is_same_file(traced) { fail io.error(file, :changed) }
+  if not named.is_same_file(file_details.metadata_of(card.file)) { fail io.error(file, :changed) }
+  _ = take card  // An open file would keep its space until after the removal is flushed.
 
   // Unlike `io.remove`, this tells us if another run got there first.
   file_changes.remove_file(target) catch io.Error { reason: :missing, .. } { return false }
   true
-}
-
-// Identifies the file, if it's this test's. It's closed again, since an open file keeps its space.
-fn trace_file(signature: Signature, file: Path) -> Metadata {
-  var card = FileCard(open_file(file), signature)
-  card.search()
-  confirm(card)
-  file_details.metadata_of(card.file)
 }

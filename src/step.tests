@@ -225,7 +225,7 @@ fn keeps_nothing(design: Design) -> Bool {
   }
 }
 
-fn check_against_simulator(design: Design, plan: Plan) {
+fn check_against_simulator(design: Design, plan: Plan, cleans_throughout: Bool) {
   // On a command line, --stuck-high outranks --stuck-low, whichever comes first.
   defects = design.defects.sorted_by(defect => defect.flaw is :stuck(_, true))
   var simulated = SimulatedCard(Design { ..design, defects })
@@ -236,7 +236,8 @@ fn check_against_simulator(design: Design, plan: Plan) {
 
   remove_file("a.bin")
   remove_file("a.rec")
-  step = "{4 * design.claimed}K --file a.bin --record a.rec"
+  plain = "{4 * design.claimed}K --file a.bin --record a.rec"
+  step = if cleans_throughout { "{plain} --clean" } else { plain }
   for round in rounds {
     before = read_file_bytes("a.bin") else []
     expect run_command("{step} --passes {plan.passes} --seed {plan.seed}") == wrote(round)
@@ -245,9 +246,16 @@ fn check_against_simulator(design: Design, plan: Plan) {
   }
 
   stdout = "{expected.stdout}Blocks and bytes count from the start of the file.\n"
-  for _ in 0..2 {
-    expect run_command(step) == CommandResult { ..expected, stdout }
+  if not cleans_throughout {
+    for _ in 0..2 {
+      expect run_command(plain) == CommandResult { ..expected, stdout }
+    }
   }
+
+  expect run_command("{plain} --clean")
+    == CommandResult { ..expected, stdout: "{stdout}{deleted_line}" }
+  expect files().keys() == ["a.rec"]
+  expect run_command(step) == CommandResult { ..expected, stdout }
 }
 
 test "a file gets the same report as a simulated card that reads the same" (
@@ -255,12 +263,12 @@ test "a file gets the same report as a simulated card that reads the same" (
   hits_labels: Bool,
 ) with scenarios {
   aimed = if hits_labels { sample.aimed_at_labels() } else { sample }
-  with_tool(() => check_against_simulator(aimed.design(), aimed.plan()))
+  with_tool(() => check_against_simulator(aimed.design(), aimed.plan(), each(false, true)))
 }
 
 test "a file gets the simulator's report for every pair of flaws" with scenarios {
   design = each(paired_flaws().filter(paired => paired.claimed == 6))
-  with_tool(() => check_against_simulator(design, Plan { passes: 3 }))
+  with_tool(() => check_against_simulator(design, Plan { passes: 3 }, each(false, true)))
 }
 
 // Inverts a bit of the block, as it's stored.
@@ -492,5 +500,103 @@ test "--clean deletes no file that has nothing of the test" with scenarios {
     }
 
     expect_kept("16K --file folder --record a.rec --clean", "ordinary")
+  })
+}
+
+test "a file that can't be deleted doesn't hold up the report" with scenarios {
+  with_tool(() => {
+    take_steps(2)
+    expect run_command(command).exit_code == 0
+    main_host().edit_disk(disk => { disk.denied = ["a.bin"] })
+    expect_kept(clean_command, "denied")
+    main_host().edit_disk(disk => { disk.denied = [] })
+    main_host().edit_disk(disk => { disk.failing_changes = [1] })  // The first is RECORD's flush.
+    expect_kept(clean_command, "a.bin")
+    expect run_command(clean_command) == CommandResult { stdout: cleaned }
+  })
+}
+
+test "after an error at any file operation, --clean says what became of the file" with scenarios {
+  with_tool(() => {
+    take_steps(2)
+    expect run_command(command).exit_code == 0
+    failing_call = each(0..50)
+    main_host().edit_disk(disk => { disk.failing_calls = [failing_call] })
+    ran = run_command(clean_command)
+    was_reached = main_host().edit_disk(disk => disk.failing_calls.pop() is none)
+    if failing_call == 49 { expect not was_reached }
+
+    if ran.stdout == cleaned {
+      power_loss()
+      expect ran == CommandResult { stdout: cleaned } and not files().has("a.bin")
+    } else if ran.stdout == healthy {
+      expect was_reached and ran.exit_code == 0 and ran.stderr.contains("couldn't delete")
+    } else {
+      expect was_reached and is_refusal(ran, "a.rec") and files().has("a.bin")
+    }
+  })
+}
+
+test "however the last step is interrupted, --clean never costs the report" with scenarios {
+  with_tool(() => {
+    take_steps(2)
+    first = simulate(() => run_command(clean_command))
+    if first.stdout.contains(deleted_line) { expect not files().has("a.bin") }
+
+    stdout = if files().has("a.bin") { cleaned } else { healthy }
+    expect run_command(clean_command) == CommandResult { stdout }
+    power_loss()
+    expect run_command(command) == CommandResult { stdout: healthy }
+  })
+}
+
+test "--clean makes the record durable before it deletes the file on another disk" with scenarios {
+  with_tool(() => {
+    write_file("/card/photo.jpg", "a photo")
+    main_host().edit_disk(disk => disk.mount("/card"))
+    step = "16K --file /card/a.bin --record a.rec --seed 7"
+    for _ in 0..2 { expect run_command(step).exit_code == 4 }
+
+    _ = simulate(() => run_command(step))
+    expect run_command("{step} --clean") == CommandResult { stdout: cleaned }
+    power_loss()
+    expect run_command(step) == CommandResult { stdout: healthy }
+  })
+}
+
+test "of two runs with --clean at once, only one says that it deleted the file" with scenarios {
+  with_tool(() => {
+    take_steps(2)
+    if each(false, true) { expect run_command(command).exit_code == 0 }
+    check_concurrent(clean_command, clean_command, busy: ["another step is running"])
+  })
+}
+
+test "--clean spares a photo that takes the file's name before the removal begins" with scenarios {
+  with_tool(() => {
+    take_steps(2)
+    expect run_command(command).exit_code == 0
+    own = contents_of("a.bin")
+    var losses = 0
+    for operation in 1..=50 {
+      write_file("a.bin", own)
+      (ran, swapped) = sim.pause_at_file_operation(
+        operation,
+        1m,
+        () => run_command(clean_command),
+        _ => {
+          remove_file("a.bin")
+          write_file("a.bin", "a photo")
+        },
+      )
+
+      if operation == 50 { expect swapped is none }  // So no operation was left out.
+      if swapped is not none and read_file("a.bin") != "a photo" { losses += 1 }
+      expect ran.exit_code == 0 and (ran.stdout == healthy) == (ran.stderr != "")
+    }
+
+    // No system can check a name and remove it at once. These are the last look at the open file,
+    // and the removal's own three operations.
+    expect losses <= 4
   })
 }

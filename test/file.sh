@@ -46,6 +46,33 @@ exits 2 16K --file twin --record b.rec
 grep -q 'same file' err
 exits 0 16K --file kept/b.bin --record kept/b.rec
 
+# --clean deletes what a link leads to, and keeps the link, the folder and the record.
+ln -s b.bin far.bin
+exits 0 16K --file far.bin --record b.rec --clean
+test "$(tail -n 1 out)" = "Deleted the test's file."
+test "$(ls -A kept)" = b.rec
+test -L far.bin
+test -L b.bin
+exits 0 16K --file far.bin --record b.rec --clean
+test "$(tail -n 1 out)" = "Blocks and bytes count from the start of the file."
+test ! -s err
+
+# It leaves a pipe alone, and a photo behind the same links.
+echo 'a photo' > kept/b.bin
+for other in pipe far.bin; do
+  exits 0 16K --file $other --record b.rec --clean
+  grep -q "couldn't delete" err
+done
+test -p pipe
+grep -q 'a photo' kept/b.bin
+
+# It keeps a folder that it empties.
+mkdir card
+exits 4 256M --file card/d.bin --record d.rec --clean
+exits 4 256M --file card/d.bin --record d.rec --clean
+exits 0 256M --file card/d.bin --record d.rec --clean
+rmdir card
+
 # A step counts even if its line is lost.
 if [ -w /dev/full ]; then
   code=0
