@@ -72,6 +72,16 @@ fn take_step(request: Request, file: Path, record: Path, should_clean: Bool) -> 
       }
   }
 
+  // The file is only deleted if that was asked for, once the step has found the test finished.
+  claim before step.clean(sought, _, _) {
+    should_clean and any step.run(_, _, _) returned progress {
+      progress is :finished(_, _, signature) and signature == sought
+    }
+  }
+
+  // The report says so if this run deleted it, and only then.
+  claim before report.file_notes(is_deleted) { is_deleted == (step.clean returned true) }
+
   progress = step.run(request, file, record) catch e {
     return match e {
       Refusal(why) => io.report(2, "cardtruth: {why}")

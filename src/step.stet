@@ -202,6 +202,13 @@ fn finish(take state: Record) -> Progress {
 
 // Deletes a finished test's file. Returns false if it was already gone.
 pub fn clean(signature: Signature, file: Path, record_path: Path) -> Bool {
+  claim (succeeds and result) == (file_changes.remove_file returned _)
+
+  // Nothing goes until the file has been traced to this test, and the record has been flushed.
+  claim never uses files except [files.read, io.sync_parent, file_changes.remove_file]
+  claim before file_changes.remove_file(_, _) { confirm returned _ and io.sync_parent returned _ }
+  claim before FileCard.new(_, sought) { sought == signature }
+
   opened = open_file(file) catch Refusal.file_missing { return false }
   var card = FileCard(opened, signature)
   card.search()
