@@ -9,7 +9,7 @@ src/block.stet.
     $ stet build -o tmp/cardtruth
 
 ## Testing a card that's plugged in
-    cardtruth SIZE --file FILE --record RECORD
+    cardtruth SIZE --file FILE --record RECORD [--clean]
 
 The test goes through FILE, an ordinary file that it creates on the card. RECORD is a small file that
 holds the progress and the findings, so keep it off the card. The computer's cache would answer for
@@ -19,9 +19,10 @@ the card, so the test goes in steps, and you unplug the card between them. A ste
    a SIZE that's a little less, such as `29G` or `29500M`.
 2. Make a folder on the card for FILE. Then if the card isn't mounted, the command fails, and doesn't
    test the computer's own disk.
-3. Run the command. Neither file may exist yet.
+3. Run the command. Neither file may exist yet. With `--clean`, the last step deletes FILE, so that
+   the card has room for photos again.
 
-       $ tmp/cardtruth 29G --file /media/card/test/blocks --record card.rec
+       $ tmp/cardtruth 29G --file /media/card/test/blocks --record card.rec --clean
        Wrote pass 1 of 2. Unplug the card, plug it in again, and repeat this command.
 
 4. Eject the card, unplug it, plug it in again, and repeat the command. If the card turns up at
@@ -29,7 +30,9 @@ the card, so the test goes in steps, and you unplug the card between them. A ste
 5. Do that until you get a report, like the one in the next section. That takes three runs, or five
    if blocks with wrong bits need their two retests. Repeating the command then gives the report
    again, even without the card.
-6. Delete both files when you're done with them. The program doesn't.
+6. See that the report ends with `Deleted the test's file.` If you left `--clean` out of the last
+   step, the card is still full, so repeat the command with it. RECORD and FILE's folder are kept, for
+   you to delete when you're done with them.
 
 `--passes N` adds passes. Each test draws its own seed, so that two cards can't be confused, unless
 you give `--seed N`. Later steps take both from RECORD, and are refused if SIZE or either option
@@ -49,6 +52,12 @@ a smaller SIZE, delete both files.
 If nothing in FILE can be traced to this test, the step is refused and FILE isn't touched. Either
 it's the wrong card, or it's the right one and keeps nothing.
 
+`--clean` deletes FILE whether the card is healthy or faulty, and if FILE is a link, it deletes the
+file that it leads to. It does nothing on a step that writes, and isn't remembered. It never changes
+the verdict or the exit code. If FILE can't be deleted, as on a locked card, or has nothing of this
+test, the report comes without that last line, and standard error says why. If FILE is already gone,
+or the card isn't plugged in, the line is just left out.
+
 ### Limits
 - The program can't tell whether the card was unplugged. If it wasn't, a bad card may pass.
 - Only the space that FILE takes is tested. A file system may limit that, as FAT32 does to just under
@@ -56,6 +65,8 @@ it's the wrong card, or it's the right one and keeps nothing.
 - The file system chooses where that space lies. Blocks and bytes count from the start of FILE, so
   the stretch isn't a place on the card, and can't be used to partition it.
 - A card that always gives an error at some block gets no report.
+- `--clean` checks FILE just before it deletes it, but a file that takes its name in that instant
+  would be deleted in its place.
 - It has only been tried on ordinary files, and not on a real card. Devices are refused.
 
 For a healthy card, memory and RECORD don't grow with SIZE. On a server's own disk, the three steps of
@@ -123,7 +134,12 @@ Of a step on a card that's plugged in:
   RECORD has been saved. No save drops a doubt that RECORD had.
 - A record's bytes read back as the record that was saved.
 - The exit code is 2 for a refusal or an error, with nothing printed on standard output. Otherwise
-  it's 3 if the output was lost, 4 after writing, and 1 or 0 for a report with findings or without.
+  it's 3 if the output was lost, 4 after writing, and 1 or 0 for a report with findings or without. That
+  holds whatever becomes of `--clean`.
+- A step only goes on to delete FILE if it was asked to and found the test finished. By then it has
+  traced something that it read to this test, and has flushed a folder. That it's the same file
+  that's deleted, and that the folder is RECORD's, are only tested.
+- The report is told that FILE was deleted if this run's removal succeeded, and only then.
 
 Each of those is about one run. That the runs add up to a whole test, whatever interrupts them, is
 only tested.
@@ -163,5 +179,8 @@ For a card that's plugged in, on a simulated disk (src/step.tests):
 - With a kill, a power cut or an error at the file operations of a step, a healthy card is never
   faulted, damage that was due to be read is reported, and no other file is overwritten.
 - Each refusal changes nothing, and two steps at once end as if they had taken turns.
+- `--clean` deletes a healthy or faulty card's file, and adds its line to the same report. It spares
+  other files, an interruption never costs the report, and of two runs at once only one has the line.
 
-test/file.sh takes the built program through its steps on real files, up to 256M.
+test/file.sh takes the built program through its steps on real files, up to 256M, and has
+`--clean` follow links.
