@@ -123,26 +123,33 @@ Of a whole simulated test, for any card that the simulator can be, and any passe
 - Once a card is tested, the exit code is 3 if the report couldn't be written. Otherwise it's 1 if a
   block failed, and 0 if none did.
 
-Of a step on a card that's plugged in:
-- No block is written until the step has created FILE, or has traced something that it read to this
-  test. What can be traced, and that it's the same file that's written, are only tested.
+Of one step on a card that's plugged in, where a *round* is a pass or a retest:
+- No block is written until the step has created FILE, or has read something that it traced to this
+  test.
 - A round is read back only if RECORD says that it was written, and RECORD only says so after the
   writing and a flush have succeeded.
-- Reading a round back covers every block that's due. A block is then in doubt if it was before or
-  read wrong, and only then. In the end, just the blocks in doubt have failed.
-- If a round is due, nothing is saved until it has been read back, and no block is written until
-  RECORD has been saved. No save drops a doubt that RECORD had.
-- A record's bytes read back as the record that was saved.
+- Reading a round back covers all of its blocks. It marks those that read wrong, keeps the earlier
+  marks, and adds no others. When the marks are turned into findings, just the marked blocks fail.
+- A round that's waiting to be read is read before RECORD is saved, and RECORD is saved before any
+  block is written. No save drops a mark that RECORD already had.
+- Turning a record into bytes and back gives the same record.
 - The exit code is 2 for a refusal or an error, with nothing printed on standard output. Otherwise
-  it's 3 if the output was lost, 4 after writing, and 1 or 0 for a report with findings or without. That
-  holds whatever becomes of `--clean`.
-- A step only goes on to delete FILE if it was asked to and found the test finished. By then it has
-  traced something that it read to this test, and has flushed a folder. That it's the same file
-  that's deleted, and that the folder is RECORD's, are only tested.
-- The report is told that FILE was deleted if this run's removal succeeded, and only then.
+  it's 3 if the output was lost, 4 after writing, 1 for a report with findings, and 0 for one with
+  none. Whether `--clean` manages to delete FILE makes no difference.
+- `--clean` only deletes if you gave it on this run and the test is finished. First it reads
+  something that it traces to this test, and flushes a folder.
+- The deletion counts as done if this run's removal succeeded, and only then.
 
-Each of those is about one run. That the runs add up to a whole test, whatever interrupts them, is
-only tested.
+So a real card's verdict isn't proved from end to end, as a simulated card's is. These links are only
+tested:
+- That new marks are saved in RECORD, and that the report is made from RECORD's marks.
+- That each block goes to its own place in FILE and is read from there, that RECORD reaches the disk
+  as given, and that a damaged RECORD is refused.
+- That your other files are safe: what counts as traced, that the traced file is the one that's
+  written or deleted, and that nothing but `--clean` deletes FILE.
+- That the folder which `--clean` flushes is RECORD's, and that `Deleted the test's file.` is printed
+  just when the deletion counts as done.
+- That the steps add up to a whole test, whatever interrupts them.
 
 Of the parts:
 - A block that reads back unchanged is never diagnosed as faulty, and any other always is.
@@ -151,7 +158,8 @@ Of the parts:
 - The count of failed blocks has each of them once.
 - The pattern is true of the findings. For a wrap, every block past it failed, and most held the
   data meant for their place in the first lap. For a discard, no block past the last sound one was
-  seen to share storage.
+  seen to share storage. The findings don't say whether misplaced data is this test's, so an earlier
+  test's leftovers can pass for a wrap.
 
 The proofs start from the card's design, and stop at the findings, the count, the pattern and the
 stretch. They cover runs that finish, and don't rule out a panic or running out of memory. That no
