@@ -165,6 +165,33 @@ test "the report is given again, even without the file" with scenarios {
   })
 }
 
+const saved_line = "Saved report: this run tested no card. To test another, use a new --record.\n"
+
+test "the next card isn't called healthy without being tested" with scenarios {
+  with_tool(() => {
+    take_steps(2)
+    expect run_command(clean_command) == CommandResult { stdout: cleaned }
+    if each(false, true) { write_file("a.bin", "the next card's photo") }
+    expect run_command(clean_command).stdout == "{saved_line}{healthy}"
+  })
+}
+
+test "a faulty card's report is marked as saved too" with scenarios {
+  with_tool(() => {
+    expect run_command("16K --file short.bin --record short.rec --seed 7") == wrote("pass 1 of 2")
+    expect run_command("32K --file long.bin --record long.rec --seed 7") == wrote("pass 1 of 2")
+    step = "32K --file short.bin --record long.rec"
+    expect run_command(step) == wrote("pass 2 of 2")
+    first = run_command("{step} --clean")
+    for again in ["{step} --clean", "32K --file next-card/blocks --record long.rec"] {
+      expect run_command(again) == CommandResult {
+        exit_code: 1,
+        stdout: saved_line + first.stdout.trim_suffix(deleted_line),
+      }
+    }
+  })
+}
+
 test "each test draws its own seed, and later steps take the plan from the record" with scenarios {
   with_tool(() => {
     expect run_command("16K --file a.bin --record a.rec --passes 3") == wrote("pass 1 of 3")
