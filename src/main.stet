@@ -10,7 +10,7 @@ import ./signature { Signature }
 import ./simulator { Design, SimulatedCard }
 import ./span { Address, Span }
 import ./step { Refusal, Request }
-import ./survey { Outcome, Plan }
+import ./survey { Outcome, Plan, Survey }
 
 fn main() -> u8 {
   // Unless the report is lost, a card that was tested exits with 1 if it has findings, or else 0.
@@ -70,6 +70,11 @@ fn take_step(request: Request, file: Path, record: Path, should_clean: Bool) -> 
           :finished(_, outcome, _) => if outcome.findings.runs.is_empty() { 0 } else { 1 }
         }
       }
+  }
+
+  // A run that has neither read a round back nor written one says so before anything else.
+  claim before io.write_stdout(text) {
+    Survey.read_back returned _ or Survey.write returned _ or text.starts_with("Saved report: ")
   }
 
   // The file is only deleted if that was asked for, once the step has found the test finished.
