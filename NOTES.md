@@ -1,11 +1,5 @@
 # Notes
 
-## Open questions
-- Should `--clean` delete a FILE that holds nothing of this test? The ticket says to delete FILE when
-  the command is repeated, but by then that name may be a photo, or a later test's file. Rule 8 wins:
-  it's treated as a FILE that can't be deleted. So if a card loses every trace of the test after its
-  last step, FILE has to be deleted by hand.
-
 ## Rules that must always hold
 1. A healthy card is never faulted.
 2. A block that comes back different from what was written, even by one bit, is never called sound.
@@ -23,6 +17,7 @@
 11. A refused step leaves no file changed or created.
 12. A test's findings, stretch and verdict are the same with `--clean` as without it.
 13. `Deleted the test's file.` is printed only by a run that deleted the file.
+14. An old report never passes for a new one.
 
 ## Other rules
 - K, M, G and T are powers of 1,024, with or without a B, and a size is a whole number of blocks.
@@ -65,7 +60,9 @@
 - Either path may be a link to an ordinary file.
 - Once the test is finished, the report asks nothing of FILE but that it isn't RECORD. `--clean` only
   deletes an ordinary file that can be traced as it could at the last step. It deletes all of it, even
-  bytes past SIZE.
+  bytes past SIZE. If a card loses every trace of the test, FILE has to be deleted by hand.
+- A report counts as saved once RECORD says that the test is over, even if the last step was stopped
+  before it printed it. A refused run prints no report, and so no `Saved report` line.
 - A link that FILE names is left in place by `--clean`. One that leads nowhere counts as a FILE that's
   already gone, and so does a card that isn't plugged in. Standard error says nothing of those.
 - If FILE was deleted but that couldn't be flushed to the card, it counts as not deleted.

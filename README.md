@@ -29,7 +29,10 @@ the card, so the test goes in steps, and you unplug the card between them. A ste
    another path, change FILE to match.
 5. Do that until you get a report, like the one in the next section. That takes three runs, or five
    if blocks with wrong bits need their two retests. Repeating the command then gives the report
-   again, even without the card.
+   again, even without the card, under this line:
+
+       Saved report: this run tested no card. To test another, use a new --record.
+
 6. See that the report ends with `Deleted the test's file.` If you left `--clean` out of the last
    step, the card is still full, so repeat the command with it. RECORD and FILE's folder are kept, for
    you to delete when you're done with them.
@@ -136,6 +139,7 @@ Of one step on a card that's plugged in, where a *round* is a pass or a retest:
 - The exit code is 2 for a refusal or an error, with nothing printed on standard output. Otherwise
   it's 3 if the output was lost, 4 after writing, 1 for a report with findings, and 0 for one with
   none. Whether `--clean` manages to delete FILE makes no difference.
+- A run that has neither read a round back nor written one begins its output with `Saved report:`.
 - `--clean` only deletes if you gave it on this run and the test is finished. First it reads
   something that it traces to this test, and flushes a folder.
 - The deletion counts as done if this run's removal succeeded, and only then.

@@ -22,6 +22,10 @@ pub fn render(plan: Plan, outcome: Outcome) -> Text {
   text
 }
 
+// This goes above a report that's given again, since another card may be plugged in by then.
+pub const saved_notice =
+  "Saved report: this run tested no card. To test another, use a new --record.\n"
+
 // The report of a test that went through a file ends with these.
 pub fn file_notes(is_deleted: Bool) -> Text {
   var text = "Blocks and bytes count from the start of the file.\n"

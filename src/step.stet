@@ -13,7 +13,8 @@ import ./survey { Outcome, PassCount, Plan, Round, Survey }
 // What the command line asks for.
 pub data Request { claimed: BlockCount, passes: PassCount?, seed: u64? }
 
-pub type Progress = wrote(Plan, Round) | finished(Plan, Outcome, Signature)
+// A finished test `is_saved` if it was already over, so that this run tested no card.
+pub type Progress = wrote(Plan, Round) | finished(Plan, Outcome, Signature, is_saved: Bool)
 
 pub type Refusal =
   | one_file
@@ -76,7 +77,7 @@ pub fn run(request: Request, file: Path, record_path: Path) -> Progress {
   }
 
   // A finished record never changes, so it needs no lock.
-  if state.survey.is_finished() { return finish(state) }
+  if state.survey.is_finished() { return finish(state, is_saved: true) }
   _lock = record.lock(record_path, opened) catch io.Error { reason: :busy, .. } {
     fail Refusal.running
   }
@@ -153,7 +154,7 @@ fn carry_on(take state: Record, file: Path, record_path: Path) -> Progress {
 
   state.is_written = false
   _lock = record.save(record_path, state)
-  if state.survey.is_finished() { return finish(state) }
+  if state.survey.is_finished() { return finish(state, is_saved: false) }
 
   target = io.open_to_write(file, create: false)
   if not target.stat().is_same_file(card.file.stat()) { fail target.error(:changed) }
@@ -195,9 +196,9 @@ fn write(take state: Record, take target: io.File, record_path: Path) -> Progres
   :wrote(state.survey.plan, state.survey.round())
 }
 
-fn finish(take state: Record) -> Progress {
+fn finish(take state: Record, is_saved: Bool) -> Progress {
   (plan, signature) = (state.survey.plan, state.survey.signature())
-  :finished(plan, state.survey.outcome(), signature)
+  :finished(plan, state.survey.outcome(), signature, is_saved)
 }
 
 // Deletes a finished test's file. Returns false if it was already gone.

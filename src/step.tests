@@ -1,5 +1,6 @@
 // These run the real main on a simulated machine, whose disk stands for both the card and the
 // computer.
+import bytes
 import sim
 import server/scenarios {
   power_loss, CommandResult, check_concurrent, main_host, read_file, read_file_bytes, remove_file,
@@ -32,6 +33,9 @@ const healthy = """
   Blocks and bytes count from the start of the file.
 
   """
+
+const saved_line = "Saved report: this run tested no card. To test another, use a new --record.\n"
+const saved_healthy = "{saved_line}{healthy}"
 
 test "two tests, a photo and a mix-up" with scenarios {
   stale = """
@@ -153,26 +157,23 @@ test "a record from a backup doesn't fault a card that has moved on" with scenar
 test "the report is given again, even without the file" with scenarios {
   with_tool(() => {
     take_steps(2)
-    for _ in 0..2 {
-      expect run_command(command) == CommandResult { stdout: healthy }
-    }
+    expect run_command(command) == CommandResult { stdout: healthy }
+    expect run_command(command) == CommandResult { stdout: saved_healthy }
 
     expect contents_of("a.bin").size == 16_384
     remove_file("a.bin")
     before = files()
-    expect run_command(command) == CommandResult { stdout: healthy } and files() == before
+    expect run_command(command) == CommandResult { stdout: saved_healthy } and files() == before
     expect_refusal("{command} --passes 3", "doesn't match")
   })
 }
-
-const saved_line = "Saved report: this run tested no card. To test another, use a new --record.\n"
 
 test "the next card isn't called healthy without being tested" with scenarios {
   with_tool(() => {
     take_steps(2)
     expect run_command(clean_command) == CommandResult { stdout: cleaned }
     if each(false, true) { write_file("a.bin", "the next card's photo") }
-    expect run_command(clean_command).stdout == "{saved_line}{healthy}"
+    expect run_command(clean_command).stdout == saved_healthy
   })
 }
 
@@ -273,16 +274,17 @@ fn check_against_simulator(design: Design, plan: Plan, cleans_throughout: Bool) 
   }
 
   stdout = "{expected.stdout}Blocks and bytes count from the start of the file.\n"
+  saved = "{saved_line}{stdout}"
   if not cleans_throughout {
-    for _ in 0..2 {
-      expect run_command(plain) == CommandResult { ..expected, stdout }
-    }
+    expect run_command(plain) == CommandResult { ..expected, stdout }
+    expect run_command(plain) == CommandResult { ..expected, stdout: saved }
   }
 
+  kept = if cleans_throughout { stdout } else { saved }
   expect run_command("{plain} --clean")
-    == CommandResult { ..expected, stdout: "{stdout}{deleted_line}" }
+    == CommandResult { ..expected, stdout: "{kept}{deleted_line}" }
   expect files().keys() == ["a.rec"]
-  expect run_command(step) == CommandResult { ..expected, stdout }
+  expect run_command(step) == CommandResult { ..expected, stdout: saved }
 }
 
 test "a file gets the same report as a simulated card that reads the same" (
@@ -319,11 +321,21 @@ test "a retest that finds nothing of the test looks at the rest of the file" wit
   })
 }
 
-// Only what has been flushed survives from one step to the next.
+// What the next report begins with, going by the record.
+fn notice() -> Text {
+  saved = read_file_bytes("a.rec") else return ""
+  state = bytes.try_decode<Record>(saved[24..]) else panic("the record is damaged")
+  if state.survey.is_finished() { saved_line } else { "" }
+}
+
+// Returns the report without its notice. Only what has been flushed survives from one step to the
+// next.
 fn finish_test() -> CommandResult {
   for _ in 0..5 {
+    first_line = notice()
     ran = run_command(command)
-    if ran.exit_code != 4 { return ran }
+    stdout = ran.stdout.strip_prefix(first_line) else panic("a saved report has no notice")
+    if ran.exit_code != 4 { return CommandResult { ..ran, stdout } }
     power_loss()
   }
 
@@ -458,6 +470,7 @@ test "two cards can be tested at once, but not through one file" with scenarios 
 
 const deleted_line = "Deleted the test's file.\n"
 const cleaned = "{healthy}{deleted_line}"
+const saved_cleaned = "{saved_line}{cleaned}"
 const clean_command = "{command} --clean"
 
 test "--clean may be given at every step, or only afterward" with scenarios {
@@ -474,13 +487,14 @@ test "--clean may be given at every step, or only afterward" with scenarios {
     expect run_command(clean_command) == wrote("pass 2 of 2")
     expect run_command(clean_command) == CommandResult { stdout: cleaned }
     expect files().keys() == ["a.rec"]
-    expect run_command(clean_command) == CommandResult { stdout: healthy }
+    expect run_command(clean_command) == CommandResult { stdout: saved_healthy }
 
     next = "32K --file a.bin --record b.rec --seed 8"
     expect run_command("{next} --clean") == wrote("pass 1 of 2")
     expect run_command(next) == wrote("pass 2 of 2")
     expect run_command(next) == CommandResult { stdout: larger }
-    expect run_command("{next} --clean") == CommandResult { stdout: "{larger}{deleted_line}" }
+    expect run_command("{next} --clean")
+      == CommandResult { stdout: "{saved_line}{larger}{deleted_line}" }
     expect not files().has("a.bin")
   })
 }
@@ -503,7 +517,7 @@ test "a step that's refused deletes nothing" with scenarios {
 fn expect_kept(arguments: Str, words: Str) {
   before = files()
   ran = run_command(arguments)
-  expect (arguments, ran.exit_code, ran.stdout) == (arguments, 0, healthy)
+  expect (arguments, ran.exit_code, ran.stdout) == (arguments, 0, saved_healthy)
   expect ran.stderr.contains("couldn't delete the test's file: ") and ran.stderr.contains(words)
   expect files() == before
 }
@@ -539,7 +553,7 @@ test "a file that can't be deleted doesn't hold up the report" with scenarios {
     main_host().edit_disk(disk => { disk.denied = [] })
     main_host().edit_disk(disk => { disk.failing_changes = [1] })  // The first is RECORD's flush.
     expect_kept(clean_command, "a.bin")
-    expect run_command(clean_command) == CommandResult { stdout: cleaned }
+    expect run_command(clean_command) == CommandResult { stdout: saved_cleaned }
   })
 }
 
@@ -553,10 +567,10 @@ test "after an error at any file operation, --clean says what became of the file
     was_reached = main_host().edit_disk(disk => disk.failing_calls.pop() is none)
     if failing_call == 49 { expect not was_reached }
 
-    if ran.stdout == cleaned {
+    if ran.stdout == saved_cleaned {
       power_loss()
-      expect ran == CommandResult { stdout: cleaned } and not files().has("a.bin")
-    } else if ran.stdout == healthy {
+      expect ran == CommandResult { stdout: saved_cleaned } and not files().has("a.bin")
+    } else if ran.stdout == saved_healthy {
       expect was_reached and ran.exit_code == 0 and ran.stderr.contains("couldn't delete")
     } else {
       expect was_reached and is_refusal(ran, "a.rec") and files().has("a.bin")
@@ -570,10 +584,10 @@ test "however the last step is interrupted, --clean never costs the report" with
     first = simulate(() => run_command(clean_command))
     if first.stdout.contains(deleted_line) { expect not files().has("a.bin") }
 
-    stdout = if files().has("a.bin") { cleaned } else { healthy }
+    stdout = notice() + (if files().has("a.bin") { cleaned } else { healthy })
     expect run_command(clean_command) == CommandResult { stdout }
     power_loss()
-    expect run_command(command) == CommandResult { stdout: healthy }
+    expect run_command(command) == CommandResult { stdout: saved_healthy }
   })
 }
 
@@ -585,9 +599,10 @@ test "--clean makes the record durable before it deletes the file on another dis
     for _ in 0..2 { expect run_command(step).exit_code == 4 }
 
     _ = simulate(() => run_command(step))
-    expect run_command("{step} --clean") == CommandResult { stdout: cleaned }
+    stdout = notice() + cleaned
+    expect run_command("{step} --clean") == CommandResult { stdout }
     power_loss()
-    expect run_command(step) == CommandResult { stdout: healthy }
+    expect run_command(step) == CommandResult { stdout: saved_healthy }
   })
 }
 
@@ -619,7 +634,7 @@ test "--clean spares a photo that takes the file's name before the removal begin
 
       if operation == 50 { expect swapped is none }  // So no operation was left out.
       if swapped is not none and read_file("a.bin") != "a photo" { losses += 1 }
-      expect ran.exit_code == 0 and (ran.stdout == healthy) == (ran.stderr != "")
+      expect ran.exit_code == 0 and (ran.stdout == saved_healthy) == (ran.stderr != "")
     }
 
     // No system can check a name and remove it at once. These are the last look at the open file,
