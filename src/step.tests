@@ -411,6 +411,43 @@ test "an error at any file operation exits with 2, and isn't a finding" with sce
   })
 }
 
+// Runs a step in which these bytes read as zeros, until the file operation with this number. That
+// one fails if `has_error`, and from then on every read is right. Returns none if it wasn't
+// reached.
+fn misread_until(step: Str, at: Int, size: Int, operation: Int, has_error: Bool) -> CommandResult? {
+  (own, zeros) = (contents_of("a.bin"), List.filled(size, u8(0)))
+  write_file("a.bin", concat([own[..at], zeros, own[at + size..]]))
+  (ran, reached) = sim.pause_at_file_operation(
+    operation,
+    1m,
+    () => run_command(step),
+    _ => main_host().edit_disk(disk => {
+      edit stored = disk.files.get("a.bin") else panic("no such file")
+      if stored[at..at + size] == zeros { stored[at..at + size].copy_from(own[at..at + size]) }
+      if has_error { disk.failing_calls = [0] }
+    }),
+  )
+
+  if reached is none { none } else { ran }
+}
+
+// How many file operations a later step takes before it reads block 0.
+const operations_before_reading = 20
+
+test "a block that read wrong before an error has failed" with scenarios {
+  with_tool(() => {
+    step = "1M --file a.bin --record a.rec"
+    expect run_command(step) == wrote("pass 1 of 2")
+    stopped =
+      misread_until(step, block_size, block_size, operations_before_reading + 50, has_error: true)
+    expect stopped is some(ran) and is_refusal(ran, "a.bin")
+    expect run_command(step) == wrote("pass 2 of 2")
+    last = run_command(step)
+    expect last.exit_code == 1
+      and last.stdout.lines()[5..7] == ["  1  lost       reads as blank", ""]
+  })
+}
+
 test "a full card stops a step until there's room" with scenarios {
   with_tool(() => {
     main_host().edit_disk(disk => { disk.max_file_size = 8192 })
