@@ -131,6 +131,11 @@ fn carry_on(take state: Record, file: Path, record_path: Path) -> Progress {
     if (old state).is_written { Survey.read_back returned _ and confirm returned _ }
   }
 
+  // If an error cuts the reading short, a traced file's wrong reads still go to the record.
+  claim after Survey.read_back<FileCard>(survey, card) failed _ {
+    if card.is_traced and survey.has_doubts() { record.save called }
+  }
+
   // No doubt about a block is dropped.
   claim before record.save(_, saved, _) {
     every a: Address {

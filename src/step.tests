@@ -448,6 +448,39 @@ test "a block that read wrong before an error has failed" with scenarios {
   })
 }
 
+test "an error after a wrong read changes nothing in the report, wherever it comes" with scenarios {
+  with_tool(() => {
+    steps = each(1..=4)
+    size = each(block_size, 512, 8)  // Block 1 reads as lost, as torn, or with wrong bits.
+    operation = each(operations_before_reading..=40)
+    reports = [false, true].map(has_error => {
+      remove_file("a.bin")
+      remove_file("a.rec")
+      take_steps(1)
+      if steps > 2 {
+        for address in 0..2 { damage(address) }  // This brings on the retests.
+      }
+
+      take_steps(steps - 1)
+      _ = misread_until(command, block_size, size, operation, has_error)
+      main_host().edit_disk(disk => { disk.failing_calls = [] })
+      finish_test()
+    })
+
+    expect reports[1] == reports[0]
+  })
+}
+
+test "wrong reads don't count if an error comes before the file is traced" with scenarios {
+  with_tool(() => {
+    take_steps(each(1, 2))
+    write_file("other.bin", List.filled(16_384, u8(9)))
+    before = files()
+    main_host().edit_disk(disk => { disk.failing_calls = [each(0..30)] })
+    expect run_command("16K --file other.bin --record a.rec").exit_code == 2 and files() == before
+  })
+}
+
 test "a full card stops a step until there's room" with scenarios {
   with_tool(() => {
     main_host().edit_disk(disk => { disk.max_file_size = 8192 })

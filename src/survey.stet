@@ -41,6 +41,15 @@ pub fn Survey.is_finished(self) -> Bool {
   @rounds_read == @plan.passes + (if @suspects.is_empty() { 0 } else { retests })
 }
 
+// Whether any block has read wrong.
+pub fn Survey.has_doubts(self) -> Bool {
+  claim every a: Address {
+    if @doubts(a) { result }
+  }
+
+  not (@findings.runs.is_empty() and @suspects.is_empty())
+}
+
 pub fn Survey.round(self) -> Round {
   number = @rounds_read + 1
   if number <= @plan.passes { :pass(number) } else { :retest(number - @plan.passes) }
@@ -75,13 +84,14 @@ pub fn Survey.read_back(edit self, edit card: any Card) {
   require not @is_finished()
   proved require is_filled(card.history().written, @spans(), @pass(), @plan.seed)
 
-  // Everything that's due is read. From then on, a block is in doubt if it was before or has read
-  // wrong, and only then.
+  // Everything that's due is read.
   claim if succeeds {
     had_pass(card.history(), (old self).spans(), (old self).pass(), @plan.seed)
   }
 
-  claim if succeeds and (old card).history().readings.is_empty() {
+  // Even if an error cuts that short, a block is in doubt from then on if it was before or has read
+  // wrong, and only then.
+  claim if (old card).history().readings.is_empty() {
     every a: Address {
       @doubts(a) == ((old self).doubts(a) or card.history().was_wrong_at(a))
     }
