@@ -18,6 +18,8 @@
 12. A test's findings, stretch and verdict are the same with `--clean` as without it.
 13. `Deleted the test's file.` is printed only by a run that deleted the file.
 14. An old report never passes for a new one.
+15. A block of this test that read wrong is never called sound because of an error, and an error
+    alone never faults a card. README.md gives the two cases in which a step can't keep its reads.
 
 ## Other rules
 - K, M, G and T are powers of 1,024, with or without a B, and a size is a whole number of blocks.
@@ -52,6 +54,8 @@
   the test has reached. So two tests that are given the same `--seed` can be confused.
 - A retest only reads the blocks with wrong bits, but any part of FILE can show that it's the right
   card.
+- A step that was stopped while it read is carried on by reading all of that round again. Wrong reads
+  that are on record stay there, however the block reads then.
 - A step that was stopped while it wrote is carried on by writing all of that pass again, with
   nothing read back. FILE still has to be traceable. Until pass 1 has been written, a missing FILE is
   created again.

@@ -52,6 +52,14 @@ An error, as from a full or pulled card, isn't a finding. After one, or if the p
 the cause right, unplug the card and plug it in again, and repeat the command. To start over, as with
 a smaller SIZE, delete both files.
 
+Blocks that read wrong before an error still count, even if they read right the next time. There are
+two exceptions: nothing in FILE had been traced to this test yet, or RECORD can't be saved even at a
+second try. Standard error warns of the second, and then you shouldn't trust a `HEALTHY`.
+
+A step that's killed, as by Ctrl-C or a power cut, may forget every wrong read that it made, since it
+only saves them once it has finished reading. The next step reads those blocks again, so lasting
+damage is still found, but a block that only read wrong that once may be called sound.
+
 If nothing in FILE can be traced to this test, the step is refused and FILE isn't touched. Either
 it's the wrong card, or it's the right one and keeps nothing.
 
@@ -129,12 +137,14 @@ Of a whole simulated test, for any card that the simulator can be, and any passe
 Of one step on a card that's plugged in, where a *round* is a pass or a retest:
 - No block is written until the step has created FILE, or has read something that it traced to this
   test.
-- A round is read back only if RECORD says that it was written, and RECORD only says so after the
-  writing and a flush have succeeded.
-- Reading a round back covers all of its blocks. It marks those that read wrong, keeps the earlier
-  marks, and adds no others. When the marks are turned into findings, just the marked blocks fail.
-- A round that's waiting to be read is read before RECORD is saved, and RECORD is saved before any
-  block is written. No save drops a mark that RECORD already had.
+- A round is read back only if RECORD says that it was written, and RECORD only comes to say so after
+  the writing and a flush have succeeded.
+- Reading a round back covers all of its blocks, unless an error cuts it short. Either way, it marks
+  those that read wrong, keeps the earlier marks, and adds no others. When the marks are turned into findings, just the marked blocks fail.
+- A round that's waiting to be read is read before RECORD is saved, or else it stays waiting. RECORD
+  is saved before any block is written. No save drops a mark that RECORD already had.
+- If an error cuts short the reading of a traced FILE, its marks are saved, unless something else has
+  replaced RECORD, or the step logs that it couldn't save them.
 - Turning a record into bytes and back gives the same record.
 - The exit code is 2 for a refusal or an error, with nothing printed on standard output. Otherwise
   it's 3 if the output was lost, 4 after writing, 1 for a report with findings, and 0 for one with
@@ -146,7 +156,7 @@ Of one step on a card that's plugged in, where a *round* is a pass or a retest:
 
 So a real card's verdict isn't proved from end to end, as a simulated card's is. These links are only
 tested:
-- That new marks are saved in RECORD, and that the report is made from RECORD's marks.
+- That a whole round's new marks are saved in RECORD, and that the report is made from RECORD's marks.
 - That each block goes to its own place in FILE and is read from there, that RECORD reaches the disk
   as given, and that a damaged RECORD is refused.
 - That your other files are safe: what counts as traced, that the traced file is the one that's
@@ -190,6 +200,8 @@ For a card that's plugged in, on a simulated disk (src/step.tests):
   rounds by the same code.
 - With a kill, a power cut or an error at the file operations of a step, a healthy card is never
   faulted, damage that was due to be read is reported, and no other file is overwritten.
+- A block that reads wrong just once gets the same report, with or without an error at any later file
+  operation.
 - Each refusal changes nothing, and two steps at once end as if they had taken turns.
 - `--clean` deletes a healthy or faulty card's file, and adds its line to the same report. It spares
   other files, an interruption never costs the report, and of two runs at once only one has the line.

@@ -19,6 +19,7 @@ pub trait Card {
     claim if succeeds {
       identical(@history(), (old self).history().after_read(address, contents))
     }
+    claim if fails { identical(@history(), (old self).history()) }
 
   spec history(self) -> History
 }

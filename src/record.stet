@@ -48,11 +48,15 @@ pub fn read(file: io.File) -> Record? {
 pub fn lock(path: Path, opened: io.File) -> Lock {
   file = io.open_to_write(path, create: false)
   take_lock(file)
-  if io.stat(path) is not some(now) or not now.is_same_file(opened.stat()) {
-    fail io.error(path, :busy)
-  }
-
+  if not has_name(opened, path) { fail io.error(path, :busy) }
   Lock { file }
+}
+
+// Whether no save has replaced the file that's locked.
+pub fn Lock.is_current(self, path: Path) -> Bool { has_name(@file, path) }
+
+fn has_name(file: io.File, path: Path) -> Bool {
+  io.stat(path) is some(now) and now.is_same_file(file.stat())
 }
 
 // Saves all of the record or none, durably. `io.save` won't do, since another step could get in

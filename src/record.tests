@@ -55,6 +55,13 @@ test "a record that was saved again after it was read can't be locked" {
   expect lock("a.rec", opened) fails io.Error { reason: :busy, .. }
 }
 
+test "a lock is only current until the next save" {
+  held = save("a.rec", fresh())
+  expect held.is_current("a.rec")
+  _ = save("a.rec", fresh(true))
+  expect not held.is_current("a.rec")
+}
+
 test "a save that fails leaves the old record, and nothing else" {
   _ = save("a.rec", fresh())
   expect save("a.rec", fresh(true), :nothing) fails io.Error { reason: :exists, .. }

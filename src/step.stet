@@ -5,7 +5,7 @@ import file_details
 import io
 import ./block { Label, block_size }
 import ./file_card { FileCard }
-import ./record { Record }
+import ./record { Lock, Record }
 import ./signature { Signature }
 import ./span { Address, BlockCount }
 import ./survey { Outcome, PassCount, Plan, Round, Survey }
@@ -60,7 +60,7 @@ pub fn run(request: Request, file: Path, record_path: Path) -> Progress {
 
   claim before io.save_new(_, _, _) { record.save returned _ }
   claim before record.save(_, saved, _) {
-    if saved.is_written { Survey.write returned _ }
+    if saved.is_written { Survey.write returned _ or Survey.read_back failed _ }
   }
 
   if is_one_file(file, record_path) { fail Refusal.one_file }
@@ -78,11 +78,11 @@ pub fn run(request: Request, file: Path, record_path: Path) -> Progress {
 
   // A finished record never changes, so it needs no lock.
   if state.survey.is_finished() { return finish(state, is_saved: true) }
-  _lock = record.lock(record_path, opened) catch io.Error { reason: :busy, .. } {
+  held = record.lock(record_path, opened) catch io.Error { reason: :busy, .. } {
     fail Refusal.running
   }
 
-  carry_on(state, file, record_path)
+  carry_on(state, held, file, record_path)
 }
 
 // A path that can't be looked up fails later, if the step needs it.
@@ -124,16 +124,24 @@ fn create(file: Path, plan: Plan) {
 
 // The record is saved before any write, even if it's unchanged, since an interrupted save can be
 // visible without being durable.
-fn carry_on(take state: Record, file: Path, record_path: Path) -> Progress {
-  // A round is read back if it was written in full, and only then. That comes before any save.
+fn carry_on(take state: Record, held: Lock, file: Path, record_path: Path) -> Progress {
+  // A round is read back if it was written in full, and only then. That comes before any save, and
+  // the file has to be traced. A round whose reading was cut short stays due.
   claim if not (old state).is_written { Survey.read_back never called }
-  claim before record.save(_, _, _) {
-    if (old state).is_written { Survey.read_back returned _ and confirm returned _ }
+  claim before record.save(_, saved, _) {
+    if (old state).is_written {
+      (Survey.read_back returned _ and confirm returned _)
+        or any Survey.read_back<FileCard>(_, card) failed _ {
+          card.is_traced and saved.is_written and saved.survey.round() == (old state).survey.round()
+        }
+    }
   }
 
   // If an error cuts the reading short, a traced file's wrong reads still go to the record.
   claim after Survey.read_back<FileCard>(survey, card) failed _ {
-    if card.is_traced and survey.has_doubts() { record.save called }
+    if card.is_traced and survey.has_doubts() {
+      any rescue(kept, _, _) returned _ { identical(kept.survey, survey) }
+    }
   }
 
   // No doubt about a block is dropped.
@@ -152,19 +160,40 @@ fn carry_on(take state: Record, file: Path, record_path: Path) -> Progress {
 
   // It's opened just to read, since a card that has turned read-only can still take its last step.
   var card = FileCard.written_by(state.survey, open_file(file))
-  reads_all = state.is_written and state.survey.round() is :pass(_)
-  if state.is_written { state.survey.read_back(edit card) }
-  if not reads_all { card.search() }
-  confirm(card)
+  _lock = read_and_save(edit state, edit card, record_path) catch io.Error(e) {
+    if card.is_traced and state.survey.has_doubts() { rescue(state, held, record_path) }
+    fail e
+  }
 
-  state.is_written = false
-  _lock = record.save(record_path, state)
   if state.survey.is_finished() { return finish(state, is_saved: false) }
 
   target = io.open_to_write(file, create: false)
   if not target.stat().is_same_file(card.file.stat()) { fail target.error(:changed) }
   if is_first_step { restart(file, target, state.survey.claimed) }
   write(state, target, record_path)
+}
+
+fn read_and_save(edit state: Record, edit card: FileCard, record_path: Path) -> Lock {
+  proved require identical(card.history(), state.survey.history_once_written())
+
+  reads_all = state.is_written and state.survey.round() is :pass(_)
+  if state.is_written { state.survey.read_back(edit card) }
+  state.is_written = false
+  if not reads_all and not card.is_traced { card.search() }
+  confirm(card)
+  record.save(record_path, state)
+}
+
+// Saves what was read before an error, since the card may read right the next time. If the error
+// was a save's, and that got as far as replacing the record, another step may have it by now.
+fn rescue(state: Record, held: Lock, record_path: Path) {
+  claim record.save(_, state, _) returned _ or Lock.is_current returned false or Log.line called
+
+  {
+    if held.is_current(record_path) { _ = record.save(record_path, state) }
+  } catch e {
+    Log.line("cardtruth: the card has read wrong, and --record may not say so: {e}")
+  }
 }
 
 // Takes the file back to how `create` leaves it. If a flush failed, the space that the file had

@@ -471,6 +471,18 @@ test "an error after a wrong read changes nothing in the report, wherever it com
   })
 }
 
+test "a step warns of wrong reads that it can't save" with scenarios {
+  with_tool(() => {
+    take_steps(1)
+    is_damaged = each(false, true)
+    if is_damaged { damage(1) }
+    main_host().edit_disk(disk => { disk.syncs_before_failure = 0 })
+    ran = run_command(command)
+    expect is_refusal(ran, "repeat this command")
+    expect ran.stderr.contains("the card has read wrong") == is_damaged
+  })
+}
+
 test "wrong reads don't count if an error comes before the file is traced" with scenarios {
   with_tool(() => {
     take_steps(each(1, 2))

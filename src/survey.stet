@@ -79,7 +79,8 @@ pub fn Survey.signature(self) -> Signature {
 
 pub fn Survey.write(self, edit card: any Card) { fill(edit card, @spans(), @pass(), @plan.seed) }
 
-// Reads what `write` wrote, and moves on to the next round.
+// Reads what `write` wrote, and moves on to the next round. After a failure, the round is still
+// due.
 pub fn Survey.read_back(edit self, edit card: any Card) {
   require not @is_finished()
   proved require is_filled(card.history().written, @spans(), @pass(), @plan.seed)
@@ -96,6 +97,8 @@ pub fn Survey.read_back(edit self, edit card: any Card) {
       @doubts(a) == ((old self).doubts(a) or card.history().was_wrong_at(a))
     }
   }
+
+  claim if fails { @round() == (old self).round() }
 
   (spans, pass) = (@spans(), @pass())
   if @round() is :pass(_) {
@@ -185,7 +188,7 @@ fn check_all(
 ) {
   proved require is_filled(card.history().written, spans, pass, seed)
   spec start = state(old card, old findings, old suspects)
-  claim if succeeds { follows(start, state(card, findings, suspects), spans) }
+  claim follows(start, state(card, findings, suspects), spans)
   claim if succeeds { had_pass(card.history(), spans, pass, seed) }
 
   spec written = card.history().written
@@ -242,9 +245,7 @@ fn check(
     identical(card.history(), start.history.after_read(expected.address, found))
   }
 
-  claim if succeeds {
-    follows(start, state(card, findings, suspects), [Span.single(expected.address)])
-  }
+  claim follows(start, state(card, findings, suspects), [Span.single(expected.address)])
 
   card.read(expected.address, edit found)
   fault = diagnosis.diagnose(found, expected) else return
