@@ -226,6 +226,21 @@ test "a file that's cut short has lost its end" with scenarios {
   })
 }
 
+test "a card that wraps is said to, whichever lap it kept" with scenarios {
+  with_tool(() => {
+    step = "1M --file a.bin --record a.rec"
+    lap_size = 256 * 1024
+    for _ in 0..2 {
+      expect run_command(step).exit_code == 4
+      kept = copy contents_of("a.bin")[each(0..4) * lap_size..][..lap_size]
+      write_file("a.bin", concat([kept, kept, kept, kept]))
+    }
+
+    expect run_command(step).stdout.lines()[2]
+      == "Pattern: addresses wrap around every 64 blocks (256.0 KiB)."
+  })
+}
+
 // Puts the blocks that a step has changed through the card, and leaves what they read as in the
 // file.
 fn replug(edit simulated: SimulatedCard, before: [u8]) {
