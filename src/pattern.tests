@@ -1,13 +1,20 @@
+import random
+import ./block { Block }
+import ./card { Card, History }
 import ./cards { Sample, paired_flaws }
 import ./model
 import ./simulator { Beyond, Defect, Design, Flaw, SimulatedCard }
-import ./span { Span }
+import ./span { Address, BlockCount, Span }
 import ./survey
 
 type Several = Int where 2 <= it <= 12
 
 fn pattern_of(take design: Design) -> Pattern? {
   var card = SimulatedCard(design)
+  pattern_on(edit card)
+}
+
+fn pattern_on(edit card: any Card) -> Pattern? {
   outcome = survey.run(edit card, survey.Plan {})
   recognize(outcome.findings.runs, outcome.claimed)
 }
@@ -110,4 +117,76 @@ test "a card that wraps isn't said to discard, just because its last lap ends in
 test "a card that repeats is named for it, even if the block that it repeats is torn" {
   defects: List<Defect> = [defect(7, 8, :torn(4))]
   expect pattern_of(Design { claimed: 64, real: 8, beyond: :repeat, defects }) == :repeats(8)
+}
+
+// How a cache passes on a round's blocks. A batch rises, and the batches fall.
+type Order = falling | rising | batches(Several) | shuffled(u64)
+
+// Holds each round's blocks until the first read, and uses its two orders in turn.
+type Cache { card: SimulatedCard, orders: (Order, Order), waiting: List<(Address, Block)> = [] }
+
+Cache is Card {
+  fn claimed_blocks(self) -> BlockCount { @card.claimed_blocks() }
+  spec fn history(self) -> History { @card.history() }
+  fn write(edit self, address: Address, contents: Block) { @waiting.push((address, contents)) }
+
+  fn read(edit self, address: Address, edit contents: Block) {
+    if not @waiting.is_empty() { @flush() }
+    @card.read(address, edit contents)
+  }
+}
+
+fn Cache.flush(edit self) {
+  match @orders.0 {
+    :falling => @waiting.sort_by_int(((address, _)) => -address)
+    :rising => @waiting.sort_by_int(((address, _)) => address)
+    :batches(size) => @waiting.sort_by(((address, _)) => (-(address / size), address))
+    :shuffled(seed) => {
+      var rng = random.new(seed)
+      rng.shuffle(edit @waiting)
+    }
+  }
+
+  for (address, contents) in @waiting { @card.write(address, contents) }
+  @waiting.clear()
+  @orders = (@orders.1, @orders.0)
+}
+
+fn pattern_through_cache(take design: Design, orders: (Order, Order)) -> Pattern? {
+  var cache = Cache { card: SimulatedCard(design), orders }
+  pattern_on(edit cache)
+}
+
+test "a wrap is named in whatever order its blocks reach the card" (
+  sample: Sample,
+  first: Order,
+  second: Order,
+) {
+  design = Design { claimed: sample.real + 1 + (sample.extra else 0), real: sample.real }
+  for orders in [(first, first), (first, second)] {
+    expect pattern_through_cache(design, orders) == :wraps(sample.real)
+  }
+}
+
+test "one flaw doesn't hide a wrap that kept its last lap" {
+  cell = each(0..8)
+  defects: List<Defect> = [defect(cell, cell + 1, each(flaws))]
+  design = Design { claimed: each(16, 29, 64), real: 8, defects }
+  expect pattern_through_cache(design, (:rising, :rising)) == :wraps(8)
+}
+
+test "in any order, a wrap is only named if most blocks share their cell as it says" (
+  sample: Sample,
+  orders: (Order, Order),
+) {
+  design = sample.design()
+  some(:wraps(length)) = pattern_through_cache(design, orders) else return
+  cells = List.filled_by(design.claimed, address => model.cell_of(design, address))
+  var wrapped = 0
+  for address in length..design.claimed {
+    if cells[address] is some(cell) and cells[address % length] == cell { wrapped += 1 }
+  }
+
+  expect 2 * wrapped > design.claimed - length
+  if design.defects.is_empty() { expect length == design.real }
 }
