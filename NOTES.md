@@ -36,11 +36,12 @@
 - A block is garbled if a sector has over an eighth of its bits wrong, or can't be traced to a write.
   Wrong bits in a label only prevent that for another address's block, and only if the address has
   two or more wrong at each end that holds it.
-- The pattern is a wrap only if most addresses past the wrap hold the data meant for their place in
-  the first lap. That lap has every sound block, and every one whose data was found further on.
+- The pattern is a wrap only if most addresses past the first lap were seen, in any pass, to share
+  storage with their place in that lap: both had the data of one address, of whichever lap. And no
+  two sound blocks may be a whole number of laps apart.
 - The pattern is a discard only if no address past the last sound block was seen to share storage.
 - A fake that has other flaws too may only be said to fail from some block on, as when half its real
-  blocks are dead, garbled or stale, or it has a large alias.
+  blocks are dead or garbled, or it has a large alias.
 - A report lists every finding, however long that makes it.
 - A flaw belongs to a block's storage, and an alias is followed once. So with `--alias 5=7 --dead 5`,
   block 5 works.

@@ -170,8 +170,8 @@ Of the parts:
 - Every block that's written passes its own seal and gives back its own label.
 - Packing faults into ranges loses none, changes none and makes none up.
 - The count of failed blocks has each of them once.
-- The pattern is true of the findings. For a wrap, every block past it failed, and most held the
-  data meant for their place in the first lap. For a discard, no block past the last sound one was
+- The pattern is true of the findings. For a wrap, no two sound blocks are a whole number of laps
+  apart, and most blocks past the first lap had the same data as their place in it. For a discard, no block past the last sound one was
   seen to share storage. The findings don't say whether misplaced data is this test's, so an earlier
   test's leftovers can pass for a wrap.
 
@@ -188,7 +188,8 @@ pair of kinds of flaw:
   count, ranges, sources, pattern, stretch and byte offset are compared with that model's. That a
   valid card is tested at all, and not refused, is part of this.
 - That the pattern is true of the card itself, and that a repeat is named wherever the findings show
-  it. So is a wrap or a discard, on a card with no alias.
+  it. So is a wrap or a discard, on a card with no alias. A card that wraps and has no flaws is named
+  with its real size, in whatever order the blocks reach it.
 
 On generated cards alone, random data is stored in the recommended stretch and read back. Other
 tests check that a pair of passes sets every bit both ways, that a wrong bit breaks the seal, and

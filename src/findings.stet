@@ -14,6 +14,14 @@ pub fn Run.shows(self, address: Address, fault: Fault) -> Bool {
   fault is :misplaced(meant_for) and meant_for == source + (address - @span.first) % @period
 }
 
+// The address whose data was found at this one, or none if the run doesn't show that.
+pub fn Run.meant_for(self, address: Address) -> Address? {
+  claim if result is some(other) { @shows(address, :misplaced(other)) }
+
+  :misplaced(source) = @fault else return none
+  if @span.has(address) { Address.of(source + (address - @span.first) % @period) } else { none }
+}
+
 // Adds the fault if it continues the run, and returns whether it did.
 fn Run.extend(edit self, address: Address, fault: Fault) -> Bool {
   claim if not result { self == old self }
@@ -79,13 +87,18 @@ pub fn Findings.record(edit self, address: Address, fault: Fault) {
   @runs.push(Run { span: Span.single(address), fault })
 }
 
-fn Findings.is_known(self, address: Address, fault: Fault) -> Bool {
+pub fn Findings.is_known(self, address: Address, fault: Fault) -> Bool {
   claim if result { @shows(address, fault) }
 
+  @any_at(address, run => run.shows(address, fault))
+}
+
+// Whether a run that has the address passes the test.
+pub fn Findings.any_at(self, address: Address, test: fn(Run) -> Bool) -> Bool {
   var end = @runs.size
   for start in reverse @sweep_starts {
     at = start + @runs[start..end].partition_point(run => run.span.end <= address)
-    if at < end and @runs[at].shows(address, fault) { return true }
+    if at < end and @runs[at].span.has(address) and test(@runs[at]) { return true }
     end = start
   }
 

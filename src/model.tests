@@ -62,7 +62,8 @@ pub fn is_true_pattern(pattern: Pattern, design: Design, faults: [Set<Fault>]) -
   claimed = design.claimed
   failed_from = (faults.find_last_where(found => found.is_empty()) else -1) + 1
   match pattern {
-    :wraps(length) => failed_from <= length < claimed and mostly_wraps(design, faults, length)
+    :wraps(length) =>
+      length < claimed and fits_one_lap(faults, length) and mostly_wraps(design, faults, length)
     :repeats(first) => first < claimed and every address in first..claimed {
       faults[address].has(:misplaced(first - 1))
         and cell_of(design, address) == cell_of(design, first - 1)
@@ -86,11 +87,30 @@ fn was_seen_to_fold(design: Design, faults: [Set<Fault>]) -> Bool {
 pub fn mostly_wraps(design: Design, faults: [Set<Fault>], length: Int) -> Bool {
   var wrapped = 0
   for address in length..design.claimed {
-    is_shared = cell_of(design, address) == cell_of(design, address % length)
-    if is_shared and faults[address].has(:misplaced(address % length)) { wrapped += 1 }
+    place = address % length
+    is_shared = cell_of(design, address) == cell_of(design, place)
+    was_shown = data_at(faults, address)
+      .any(kept => kept % length == place and data_at(faults, place).has(kept))
+    if is_shared and was_shown { wrapped += 1 }
   }
 
   2 * wrapped > design.claimed - length
+}
+
+// The address, and each one whose data it was seen to hold.
+fn data_at(faults: [Set<Fault>], address: Int) -> List<Int> {
+  var sources: List<Int> = [address]
+  for fault in faults[address] {
+    if fault is :misplaced(source) { sources.push(source) }
+  }
+
+  sources
+}
+
+// Whether each sound block has its own place in the lap.
+fn fits_one_lap(faults: [Set<Fault>], length: Int) -> Bool {
+  sound = List.filled_by(faults.size, address => address).filter(at => faults[at].is_empty())
+  Set.of(sound.map(address => address % length)).size == sound.size
 }
 
 // The addresses are those that lead to it, in rising order.

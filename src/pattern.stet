@@ -1,10 +1,12 @@
 // Sums up a card's findings as one pattern. It's only a summary: the recommended stretch doesn't
 // depend on it.
+import bitset { BitSet }
 import ./diagnosis { Fault }
-import ./findings { Run }
-import ./span { Address, BlockCount, Span, count_covered, max_blocks }
+import ./findings { Findings, Run }
+import ./span { Address, BlockCount, Span, count_covered, covers, max_blocks }
+import ./survey { Outcome }
 
-// Each number is an address from which every block failed, and so a limit on what the card holds.
+// Each number is a limit on what the card holds. Unless it wraps, every block from there on failed.
 pub type Pattern =
   | wraps(BlockCount)    // Addresses start again from block 0.
   | repeats(Address)     // Addresses lead to the block just before.
@@ -13,15 +15,19 @@ pub type Pattern =
   | scattered            // The failures don't run on to the end of the card.
 
 // Returns none for a healthy card.
-pub fn recognize(runs: [Run], claimed: BlockCount) -> Pattern? {
-  claim (result is none) == runs.is_empty()
-  claim if result is some(found) and every run in runs { run.span.end <= claimed } {
-    is_true(found, runs, claimed)
+pub fn recognize(outcome: Outcome) -> Pattern? {
+  claim (result is none) == outcome.findings.runs.is_empty()
+  claim if result is some(found)
+      and every run in outcome.findings.runs { run.span.end <= outcome.claimed } {
+    is_true(found, outcome.findings.runs, outcome.claimed)
   }
 
+  (runs, claimed) = (outcome.findings.runs[..], outcome.claimed)
   if runs.is_empty() { return none }
   failed_from = start_of_failed_tail(runs, claimed)
-  if wrap_length(runs, failed_from, claimed) is some(length) { return :wraps(length) }
+  first_lap = first_lap_length(runs, failed_from, claimed)
+  if later_lap_length(outcome, first_lap else claimed) is some(length) { return :wraps(length) }
+  if first_lap is some(length) { return :wraps(length) }
 
   // A bad block that happens to be the last is no sign of a false size.
   if claimed - failed_from < 2 { return :scattered }
@@ -45,7 +51,7 @@ pub fn recognize(runs: [Run], claimed: BlockCount) -> Pattern? {
 // What each pattern tells the card's owner.
 spec fn is_true(found: Pattern, runs: [Run], claimed: BlockCount) -> Bool {
   match found {
-    :wraps(length) => all_failed(runs, length, claimed) and mostly_wraps(runs, length, claimed)
+    :wraps(length) => fits_one_lap(runs, length, claimed) and mostly_wraps(runs, length, claimed)
     :repeats(first) => first > 0 and all_show(runs, first, claimed, :misplaced(first - 1))
     :discards(first) => all_show(runs, first, claimed, :lost) and not tail_is_shared(runs, claimed)
     :fails_from(first) =>
@@ -77,10 +83,27 @@ spec fn tail_is_shared(runs: [Run], claimed: BlockCount) -> Bool {
   }
 }
 
-// Whether the address is past the first lap, and held the data meant for its place in that lap.
+// Whether no two sound blocks are a whole number of laps apart.
+spec fn fits_one_lap(runs: [Run], length: BlockCount, end: Int) -> Bool {
+  every high in 0..end {
+    every low in 0..high {
+      if low % length == high % length { has_failed(runs, low) or has_failed(runs, high) }
+    }
+  }
+}
+
+// Whether the address is past the first lap, and it and its place in that lap both had the data of
+// one address a whole number of laps away, which may be either of them.
 spec fn has_wrapped(runs: [Run], address: Int, length: BlockCount) -> Bool {
-  length <= address < max_blocks
-    and any run in runs { run.shows(address, :misplaced(address % length)) }
+  length <= address < max_blocks and any kept: Address {
+    kept % length == address % length
+      and had_data_of(runs, address, kept)
+      and had_data_of(runs, address % length, kept)
+  }
+}
+
+spec fn had_data_of(runs: [Run], address: Address, kept: Address) -> Bool {
+  address == kept or any run in runs { run.shows(address, :misplaced(kept)) }
 }
 
 spec fn mostly_wraps(runs: [Run], length: BlockCount, claimed: BlockCount) -> Bool {
@@ -122,9 +145,10 @@ fn shares_from(run: Run, first: Int) -> Bool {
   run.fault is :misplaced(source) and max(run.span.end, source + run.period) > first
 }
 
-// Takes the shortest distance that a block moved and that explains most addresses from there on. It
-// needn't explain all, since a bad cell hides the wrap at each address that leads to it.
-fn wrap_length(runs: [Run], failed_from: Int, claimed: BlockCount) -> BlockCount? {
+// Finds the wrap of a card that kept its first lap. It takes the shortest distance that a block
+// moved and that explains most addresses from there on. It needn't explain all, since a bad cell
+// hides the wrap at each address that leads to it.
+fn first_lap_length(runs: [Run], failed_from: Int, claimed: BlockCount) -> BlockCount? {
   claim if result is some(length) and every run in runs { run.span.end <= claimed } {
     length >= failed_from and mostly_wraps(runs, length, claimed)
   }
@@ -161,7 +185,14 @@ fn wrap_length(runs: [Run], failed_from: Int, claimed: BlockCount) -> BlockCount
 fn count_wrapped(runs: [Run], length: BlockCount) -> Int {
   claim result <= range_list(0, max_blocks).count(address => has_wrapped(runs, address, length))
 
-  count_covered(runs.filter_map(run => wrapped_part(run, length)))
+  parts = runs.filter_map(run => wrapped_part(run, length))
+  prove every address in 0..max_blocks {
+    if covers(parts, address) {
+      had_data_of(runs, address, address % length) and has_wrapped(runs, address, length)
+    }
+  }
+
+  count_covered(parts)
 }
 
 // How far the run is above where its blocks were meant to be, or none if it isn't above.
@@ -182,4 +213,65 @@ fn wrapped_part(run: Run, length: BlockCount) -> Span? {
   first = run.span.first
   if first < length or source != first % length or source + run.period > length { return none }
   if run.period == length { run.span } else { Span { first, end: first + run.period } }
+}
+
+// Finds a wrap that's shorter than `limit`, on a card that kept some blocks of a later lap. The
+// addresses one lap below those then hold their data.
+fn later_lap_length(outcome: Outcome, limit: BlockCount) -> BlockCount? {
+  claim if result is some(length) {
+    fits_one_lap(outcome.findings.runs, length, outcome.claimed)
+      and mostly_wraps(outcome.findings.runs, length, outcome.claimed)
+  }
+
+  // An alias can make the shortest distance misleading, but it seldom moves as many blocks.
+  least = outcome.stretch?.count() else 1
+  drops =
+    outcome.findings.runs.filter_map(run => drop_of(run)).filter(drop => drop.distance >= least)
+  shortest = try drops.map(drop => drop.distance).min()
+  near = drops.filter(drop => drop.distance < 2 * shortest)
+  length = (try near.max_by(drop => drop.blocks)).distance
+  if length < limit and wraps_at(outcome.findings, length, outcome.claimed) { length } else { none }
+}
+
+// This many blocks in a row were found this far below where they were meant to be.
+data Drop { blocks: BlockCount, distance: BlockCount }
+
+// Goes by the run's last address, which is the nearest to the blocks that it holds.
+fn drop_of(run: Run) -> Drop? {
+  last = run.span.end - 1
+  Drop { blocks: run.period, distance: try BlockCount.of((try run.meant_for(last)) - last) }
+}
+
+fn wraps_at(findings: Findings, length: BlockCount, claimed: BlockCount) -> Bool {
+  claim if result {
+    fits_one_lap(findings.runs, length, claimed) and mostly_wraps(findings.runs, length, claimed)
+  }
+
+  var sound_places = BitSet(), wrapped = 0
+  for address in 0..claimed {
+    invariant fits_one_lap(findings.runs, length, address)
+    invariant every done in 0..address {
+      has_failed(findings.runs, done) or sound_places.has(done % length)
+    }
+
+    invariant wrapped
+      <= range_list(0, address).count(done => has_wrapped(findings.runs, done, length))
+
+    is_sound = not findings.any_at(address, _ => true)
+    if is_sound and not sound_places.add(address % length) { return false }
+    if address >= length and shares_with_place(findings, address, length) { wrapped += 1 }
+  }
+
+  length < claimed and 2 * wrapped > claimed - length
+}
+
+fn shares_with_place(findings: Findings, address: Address, length: BlockCount) -> Bool {
+  require address >= length
+  claim if result { has_wrapped(findings.runs, address, length) }
+
+  place = address % length
+  findings.is_known(address, :misplaced(place)) or findings.any_at(place, run => {
+    kept = run.meant_for(place) else return false
+    kept % length == place and (kept == address or findings.is_known(address, :misplaced(kept)))
+  })
 }

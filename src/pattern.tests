@@ -16,7 +16,7 @@ fn pattern_of(take design: Design) -> Pattern? {
 
 fn pattern_on(edit card: any Card) -> Pattern? {
   outcome = survey.run(edit card, survey.Plan {})
-  recognize(outcome.findings.runs, outcome.claimed)
+  recognize(outcome)
 }
 
 fn defect(first: Int, end: Int, flaw: Flaw) -> Defect {

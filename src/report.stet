@@ -10,7 +10,7 @@ import ./survey { Outcome, Plan, Round, retests }
 pub fn render(plan: Plan, outcome: Outcome) -> Text {
   var text = "Tested {amount(outcome.claimed)} in {plan.passes} passes, with seed {plan.seed}.\n"
   runs = outcome.findings.runs
-  if pattern.recognize(runs, outcome.claimed) is some(found) {
+  if pattern.recognize(outcome) is some(found) {
     text.add("FAULTY: {amount(outcome.findings.count_failed())} failed.\n")
     text.add("Pattern: {describe(found)}.\n")
     text.add("\nFailed blocks:\n{table_of(runs)}")
