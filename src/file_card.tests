@@ -1,5 +1,8 @@
 import system { FakeDisk }
 import ./block { Label, build }
+import ./simulator { Design, SimulatedCard }
+import ./span { Span }
+import ./survey { Outcome, Plan }
 
 with Fs, Disk, FileInfo, FileControl = FakeDisk.new()
 
@@ -37,4 +40,45 @@ test "a read that fails is a failure, and not a block" {
   var card = card_with(copy own_block(0)[..]), found = [u8(0); block_size]
   Fs.failing_calls = [0]
   expect card.read(0, edit found) fails io.Error { .. }
+}
+
+// A block on its way to the card, and how many flushes came before it.
+data Pending { flushes: Int, address: Address, contents: Block }
+
+// Writes each round to a file, and replays that on the card. Between two flushes, the blocks go in
+// the order that `rank` gives them for that round.
+fn replayed(design: Design, plan: Plan, rank: fn(Int, Address) -> Int) -> Outcome {
+  var test = Survey(design.claimed, plan), simulated = SimulatedCard(design), round = 0
+  while not test.is_finished() {
+    earlier = Disk.write_at.calls.size
+    var through = FileCard(io.open_to_write("a.bin"), test.signature())
+    test.write(edit through)
+
+    flushes = Disk.sync.calls.map(call => call.start_index)
+    pending = Disk.write_at.calls[earlier..].map(call => {
+      var contents = [u8(0); block_size]
+      contents.copy_from(call.args.data)
+      before = flushes.count(index => index < call.start_index)
+      Pending { flushes: before, address: call.args.at / block_size, contents }
+    })
+
+    for next in pending.sorted_by(one => (one.flushes, rank(round, one.address))) {
+      simulated.write(next.address, next.contents)
+    }
+
+    test.read_back(edit simulated)
+    round += 1
+  }
+
+  test.outcome()
+}
+
+test "a card that wraps gets its real size, though its passes reach it in different orders" {
+  outcome = replayed(Design { claimed: 256, real: 4 }, Plan {}, (round, address) => if round == 0 {
+    address
+  } else {
+    -address
+  })
+
+  expect outcome.stretch == Span { first: 0, end: 4 }
 }
