@@ -1,5 +1,7 @@
+import splitmix
 import system { FakeDisk }
 import ./block { Label, build }
+import ./cards { Sample }
 import ./simulator { Design, SimulatedCard }
 import ./span { Span }
 import ./survey { Outcome, Plan }
@@ -81,4 +83,19 @@ test "a card that wraps gets its real size, though its passes reach it in differ
   })
 
   expect outcome.stretch == Span { first: 0, end: 4 }
+}
+
+test "whatever a cache does between flushes, a card that wraps gets the simulator's outcome" (
+  sample: Sample,
+) {
+  // The other flaws depend on the order in other ways. Stuck bits bring on the retests.
+  flaws = sample.flaws.filter(((_, _, flaw)) => flaw is :dead | :stuck(_, _))
+  design = Sample { ..sample, beyond: :wrap, flaws }.design()
+  var twin = SimulatedCard(design)
+  shuffled = replayed(
+    design,
+    sample.plan(),
+    (round, address) => Int(splitmix.mix(sample.seed +% u64(1000 * round + address)) >> 1),
+  )
+  expect shuffled == survey.run(edit twin, sample.plan())
 }
