@@ -25,6 +25,7 @@
 - K, M, G and T are powers of 1,024, with or without a B, and a size is a whole number of blocks.
 - There are at least two passes, since one can't show stale data or try each bit both ways.
 - Blocks are written from the top down, so of addresses that share storage, the lowest tests sound.
+  Through a file, that holds for a card that wraps. Of others, any in the lowest batch may, or none.
 - A block that fails in any pass has failed. One that fails in several ways has a line for each.
 - The stretch may hold one of two addresses that share storage: the one that kept its own data in
   every pass. It's then only safe while nothing is written outside it, and the report says so.

@@ -75,6 +75,11 @@ or the card isn't plugged in, the line is just left out.
   4G.
 - The file system chooses where that space lies. Blocks and bytes count from the start of FILE, so
   the stretch isn't a place on the card, and can't be used to partition it.
+- A pass is written from the top down and flushed in batches, of 64M at most and ever smaller toward
+  block 0. So a card that wraps keeps its first lap, and gets its real size as the stretch, however
+  small that is. That takes a card that obeys a flush, and a FILE that lies on it in one piece and in
+  order. ext4 placed the batches in reverse, which can cost the stretch part of one. A card that
+  repeats one block may get one block less.
 - A card that always gives an error at some block gets no report.
 - `--clean` checks FILE just before it deletes it, but a file that takes its name in that instant
   would be deleted in its place.
@@ -203,6 +208,8 @@ For a card that's plugged in, on a simulated disk (src/step.tests):
   faulted, damage that was due to be read is reported, and no other file is overwritten.
 - A block that reads wrong just once gets the same report, with or without an error at any later file
   operation.
+- A card that wraps gets the simulator's findings and stretch, however the writes between two flushes
+  are shuffled (src/file_card.tests).
 - Each refusal changes nothing, and two steps at once end as if they had taken turns.
 - `--clean` deletes a healthy or faulty card's file, and adds its line to the same report. It spares
   other files, an interruption never costs the report, and of two runs at once only one has the line.

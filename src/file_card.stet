@@ -10,6 +10,7 @@ pub type FileCard {
   pub readonly file: io.File,
   signature: Signature,
   pub readonly is_traced: Bool = false,  // Whether a read has shown that the file is this test's.
+  batch: Address? = none,                // Where the batch that was last written to starts.
   past: ProofOnly<History> = proof_only(History()),
 }
   claim if @is_traced { @has_shown_signature() }
@@ -32,6 +33,9 @@ pub FileCard is Card {
   spec fn history(self) -> History { @past }
 
   fn write(edit self, address: Address, contents: Block) fails io.Error {
+    batch = batch_of(address)
+    if @batch is some(open) and open != batch { @file.sync() }
+    @batch = batch
     @file.write_at(@offset_of(address), contents)
     @past = proof_only(@past.after_write(address, contents))
   }
@@ -42,6 +46,21 @@ pub FileCard is Card {
     @is_traced = @is_traced or @signature.is_on(contents, address)
     @past = proof_only(@past.after_read(address, contents))
   }
+}
+
+// On a file system that places each batch as it arrives, this keeps most of the file in order.
+const largest_batch = 16_384
+
+// A cache passes writes on in any order, so they're flushed a *batch* at a time. Batches halve
+// toward block 0, which lets a card that wraps get its first lap last, whatever its real size.
+fn batch_of(address: Address) -> Address {
+  // An address past the first lap is over twice its place in that lap, so it's in a higher batch.
+  claim result <= address and (address == 0 or address < 2 * result)
+
+  if address >= largest_batch { return address - address % largest_batch }
+  var first = largest_batch
+  while first > address { first /= 2 }
+  first
 }
 
 fn FileCard.offset_of(self, address: Address) -> Int {

@@ -56,7 +56,7 @@ fn replayed(design: Design, plan: Plan, rank: fn(Int, Address) -> Int) -> Outcom
     var through = FileCard(io.open_to_write("a.bin"), test.signature())
     test.write(edit through)
 
-    flushes = Disk.sync.calls.map(call => call.start_index)
+    flushes = Disk.sync_yielding.calls.map(call => call.start_index)
     pending = Disk.write_at.calls[earlier..].map(call => {
       var contents = [u8(0); block_size]
       contents.copy_from(call.args.data)
@@ -98,4 +98,13 @@ test "whatever a cache does between flushes, a card that wraps gets the simulato
     (round, address) => Int(splitmix.mix(sample.seed +% u64(1000 * round + address)) >> 1),
   )
   expect shuffled == survey.run(edit twin, sample.plan())
+}
+
+test batch_of {
+  0      => 0
+  1      => 1
+  7      => 4
+  16_383 => 8192
+  65_535 => 49_152
+  65_536 => 65_536
 }

@@ -219,8 +219,9 @@ fn open_file(file: Path) -> io.File {
 
 fn write(take state: Record, take target: io.File, record_path: Path) -> Progress {
   // The record only says that a round is written once all of it has been flushed.
-  claim before io.File.sync(_) { Survey.write returned _ }
-  claim before record.save(_, _, _) { io.File.sync returned _ }
+  claim before record.save(_, _, _) {
+    Survey.write returned _ and after Survey.write returned _ { io.File.sync returned _ }
+  }
 
   var card = FileCard(target, state.survey.signature())
   state.survey.write(edit card)

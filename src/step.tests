@@ -368,7 +368,7 @@ test "however a step is interrupted, a healthy card is never faulted" with scena
 test "a healthy card isn't faulted if a flush fails, and the next try is interrupted"
     with scenarios {
   with_tool(() => {
-    (steps, syncs) = each((0, 7), (1, 5))
+    (steps, syncs) = each((0, 9), (1, 7))
     take_steps(steps)
     good_syncs = each(0..=syncs)
     main_host().edit_disk(disk => { disk.syncs_before_failure = good_syncs })
