@@ -9,6 +9,7 @@ import server/scenarios {
 import ./block { block_size }
 import ./card { Card }
 import ./cards { Sample, arguments_for, paired_flaws }
+import ./diagnosis { WrongBit }
 import ./main as tool
 import ./model
 import ./simulator { Design, SimulatedCard }
@@ -313,6 +314,40 @@ test "a file gets the same report as a simulated card that reads the same" (
 test "a file gets the simulator's report for every pair of flaws" with scenarios {
   design = each(paired_flaws().filter(paired => paired.claimed == 6))
   with_tool(() => check_against_simulator(design, Plan { passes: 3 }, each(false, true)))
+}
+
+// Takes every step of a test whose blocks all have these bits stuck. Returns the report, and the
+// largest size that the record reached.
+fn test_with_stuck_bits(blocks: Int, passes: Int, stuck: [WrongBit]) -> (Text, Int) {
+  remove_file("a.bin")
+  remove_file("a.rec")
+  var largest = 0
+  loop {
+    ran = run_command("{4 * blocks}K --file a.bin --record a.rec --passes {passes}")
+    largest = max(largest, contents_of("a.rec").size)
+    if ran.exit_code != 4 { return (ran.stdout, largest) }
+
+    var file = contents_of("a.bin")
+    for address in 0..blocks {
+      for bit in stuck {
+        edit byte = file[address * block_size + bit.position / 8]
+        mask = u8(1) << (bit.position % 8)
+        byte = if bit.reads_one { byte | mask } else { byte & ~mask }
+      }
+    }
+
+    write_file("a.bin", file)
+  }
+}
+
+test "a stuck data line doesn't make the record grow with the card" with scenarios {
+  line = List.filled_by(block_size, byte => WrongBit { position: 8 * byte, reads_one: true })
+  listed = line.map(bit => "bit {bit.position} stuck at 1").join(", ")
+  with_tool(() => {
+    (report, size) = test_with_stuck_bits(16, 2, line)
+    expect report.lines()[5..7] == ["  0-15  stuck      {listed}", ""]
+    expect size < 100_000
+  })
 }
 
 // Inverts a bit of the block, as it's stored.
