@@ -350,6 +350,21 @@ test "a stuck data line doesn't make the record grow with the card" with scenari
   })
 }
 
+type FewPasses = Int where 2 <= it <= 5
+
+// In any one pass, a stuck bit is only wrong in the blocks that were given its opposite.
+test "whichever bits are stuck in every block, the record's size goes by their number alone" (
+  bits: List<WrongBit>,
+  passes: FewPasses,
+) with scenarios {
+  stuck = Map.of(bits, bit => (bit.position, bit)).values()
+  with_tool(() => {
+    (report, size) = test_with_stuck_bits(64, passes, stuck)
+    expect report.count("stuck at") == stuck.size and not report.contains("flipped")
+    expect size <= 200 + 30 * stuck.size
+  })
+}
+
 // Inverts a bit of the block, as it's stored.
 fn damage(address: Int) {
   var file = contents_of("a.bin")
