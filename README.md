@@ -88,6 +88,16 @@ or the card isn't plugged in, the line is just left out.
 For a healthy card, memory and RECORD don't grow with SIZE. On a server's own disk, the three steps of
 a 16G test took 21, 25 and 8 seconds, with 2 MB of memory and a RECORD of 79 bytes.
 
+Nor do they grow if every block has the same stuck bits. With one stuck in every byte, a 256M test
+took 3 MB of memory and a RECORD of 33 KB, and up to 7 seconds a step. But findings that differ from
+block to block have to fit in memory and in RECORD, and that isn't checked beforehand. With 512 stuck
+bits at different places in each block, a 16M test took 130 MB and a RECORD of 17 MB, so a whole card
+like that gets no verdict. Two stuck bits in every byte make findings of that kind too, since each
+block is then garbled or not by chance.
+
+A RECORD in the format from before `Saved report` was added is refused, so that test has to start
+over.
+
 ## Testing a simulated card
     $ tmp/cardtruth 1G --real 64M --stuck-low 700=12
     Tested 262144 blocks (1.0 GiB) in 2 passes, with seed 1.
@@ -123,7 +133,7 @@ one, 2 if the test couldn't start, and 3 if the report couldn't be written.
 The card's real size has to fit in memory, but its claimed size needn't. On one core of a server, a
 healthy 8G card took 9 seconds, and a 64G card that holds 4G took 27. The findings have to fit too,
 and that isn't checked beforehand. They're usually small, but a report of 3 million lines took
-500 MB, and a 256M card with 512 stuck bits in every block took 2.8 GB.
+500 MB, and wrong bits that differ from block to block cost as they do on a plugged-in card.
 
 ## What's proved
 Of a whole simulated test, for any card that the simulator can be, and any passes and seed:
@@ -198,7 +208,8 @@ pair of kinds of flaw:
 
 On generated cards alone, random data is stored in the recommended stretch and read back. Other
 tests check that a pair of passes sets every bit both ways, that a wrong bit breaks the seal, and
-that a damaged label doesn't change a diagnosis, within the limit in NOTES.md. A few fixed cards are
+that a damaged label doesn't change a diagnosis, within the limit in NOTES.md. Packing neighbors' wrong
+bits together gives the same findings as keeping each block's own. A few fixed cards are
 larger, up to 8G.
 
 For a card that's plugged in, on a simulated disk (src/step.tests):
@@ -210,9 +221,10 @@ For a card that's plugged in, on a simulated disk (src/step.tests):
   operation.
 - A card that wraps gets the simulator's findings and stretch, however the writes between two flushes
   are shuffled (src/file_card.tests).
+- RECORD stays small, whichever bits are stuck in every block.
 - Each refusal changes nothing, and two steps at once end as if they had taken turns.
 - `--clean` deletes a healthy or faulty card's file, and adds its line to the same report. It spares
   other files, an interruption never costs the report, and of two runs at once only one has the line.
 
 test/file.sh takes the built program through its steps on real files, up to 256M, and has
-`--clean` follow links.
+`--clean` follow links. test/stuck.sh gives it a stuck data line.

@@ -87,6 +87,22 @@ pub fn Findings.record(edit self, address: Address, fault: Fault) {
   @runs.push(Run { span: Span.single(address), fault })
 }
 
+pub fn Findings.record_all(edit self, span: Span, fault: Fault) {
+  claim every a: Address, f: Fault {
+    if (old self).shows(a, f) { @shows(a, f) }
+  }
+
+  claim every a: Address { @has_failed(a) == ((old self).has_failed(a) or span.has(a)) }
+
+  for address in span.first..span.end {
+    invariant every a: Address {
+      @has_failed(a) == ((old self).has_failed(a) or span.first <= a < address)
+    }
+
+    @record(address, fault)
+  }
+}
+
 pub fn Findings.is_known(self, address: Address, fault: Fault) -> Bool {
   claim if result { @shows(address, fault) }
 

@@ -1,7 +1,7 @@
 // The file that carries a test from one step to the next.
 //
 //   offset  size
-//        0    16  "CARDTRUE RECORD\n"
+//        0    16  "CARDTRUE REC v2\n"
 //       16     8  a CRC-64 of all that follows, little-endian
 //       24        a Record, in Stet's binary format
 //
@@ -13,7 +13,7 @@ import io
 import system { Disk, FsError, Overwrite }
 import ./survey { Survey }
 
-const magic = "CARDTRUE RECORD\n"
+const magic = "CARDTRUE REC v2\n"
 const header_size = magic.size + 8
 
 // Until `is_written`, the card may hold any mix of the survey's round and the one before.

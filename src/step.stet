@@ -37,7 +37,7 @@ pub Refusal is Shown {
         causes: LogLine = "the wrong card, or one that keeps nothing"
         "--file exists, but has nothing of this test. It may be {causes}"
       }
-      :not_record => "--record is damaged, or isn't the record of a test"
+      :not_record => "--record is damaged, or isn't the record of a test by this version"
       :other_test(claimed, Plan { passes, seed }) => {
         size = claimed * block_size / 1024
         "that doesn't match --record, which has {size}K --passes {passes} --seed {seed}"

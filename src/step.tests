@@ -1,6 +1,7 @@
 // These run the real main on a simulated machine, whose disk stands for both the card and the
 // computer.
 import bytes
+import codec
 import sim
 import server/scenarios {
   power_loss, CommandResult, check_concurrent, main_host, read_file, read_file_bytes, remove_file,
@@ -143,6 +144,16 @@ test "a later step that's refused changes nothing, and the test can go on" with 
 
     take_steps(2 - steps)
     expect run_command(command) == CommandResult { stdout: healthy }
+  })
+}
+
+test "a record in the first format is refused" with scenarios {
+  with_tool(() => {
+    take_steps(1)
+    hex = "0b57df58ef1d56f882057c6ffc86fc19244b2d70d97096bc00e6"
+      + "811b8d6082bb9a09f7410060008260b0e9ec020704811b8d6001"
+    write_file("a.rec", concat(["CARDTRUE RECORD\n", codec.from_hex(hex) else panic("bad hex")]))
+    expect_refusal(command, "by this version")
   })
 }
 

@@ -208,6 +208,8 @@ fn check_all(
       check(edit card, Label { address, pass, seed }, edit found, edit findings, edit suspects)
     }
   }
+
+  if pass % 2 == 0 { suspects.compact() }
 }
 
 // Writing goes from the top down, so that of two addresses that share storage, the lower keeps its
@@ -248,11 +250,10 @@ fn check(
   claim follows(start, state(card, findings, suspects), [Span.single(expected.address)])
 
   card.read(expected.address, edit found)
-  fault = diagnosis.diagnose(found, expected) else return
-  if fault is :flipped(bits) {
-    suspects.add(expected.address, bits)
-  } else {
-    findings.record(expected.address, fault)
+  match diagnosis.diagnose(found, expected) {
+    none => suspects.add(expected, [])
+    some(:flipped(bits)) => suspects.add(expected, bits)
+    some(fault) => findings.record(expected.address, fault)
   }
 }
 
