@@ -108,6 +108,41 @@ test "the other kinds of fake" with scenarios {
   })
 }
 
+test "a card that discards, and one whose blocks nearly all have the same stuck bits"
+    with scenarios {
+  discards = """
+    Tested 8 blocks (32.0 KiB) in 2 passes, with seed 7.
+    FAULTY: 4 blocks (16.0 KiB) failed.
+    Pattern: all that's written from block 4 on is lost.
+
+    Failed blocks:
+      4-7  lost       reads as blank
+
+    Largest sound stretch: 0-3, which is 4 blocks (16.0 KiB) from byte 0.
+    Write nothing outside it, since that may overwrite what's inside.
+
+    """
+  stuck = """
+    Tested 8 blocks (32.0 KiB) in 2 passes, with seed 7.
+    FAULTY: 8 blocks (32.0 KiB) failed.
+    Pattern: every block from 0 on failed.
+
+    Failed blocks:
+      0-2  stuck      bit 800 stuck at 1, bit 808 stuck at 1
+      3    stuck      bit 800 stuck at 1, bit 808 stuck at 1, bit 809 stuck at 0
+      4-7  stuck      bit 800 stuck at 1, bit 808 stuck at 1
+
+    Largest sound stretch: none.
+
+    """
+  with_tool(() => {
+    expect run_command("32K --real 16K --beyond discard --seed 7")
+      == CommandResult { exit_code: 1, stdout: discards }
+    expect run_command("32K --stuck-high 0-7=800 --stuck-high 0-7=808 --stuck-low 3=809 --seed 7")
+      == CommandResult { exit_code: 1, stdout: stuck }
+  })
+}
+
 fn check_report(design: Design, plan: Plan) {
   // On a command line, --stuck-high outranks --stuck-low, whichever comes first.
   defects = design.defects.sorted_by(defect => defect.flaw is :stuck(_, true))

@@ -189,18 +189,30 @@ test "the next card isn't called healthy without being tested" with scenarios {
   })
 }
 
-test "a faulty card's report is marked as saved too" with scenarios {
+test "blocks that kept a pass aren't said to lose everything, in a new report or a saved one"
+    with scenarios {
+  stdout = """
+    Tested 8 blocks (32.0 KiB) in 2 passes, with seed 7.
+    FAULTY: 4 blocks (16.0 KiB) failed.
+    Pattern: every block from 4 on failed.
+
+    Failed blocks:
+      4-7  lost       reads as blank
+
+    Largest sound stretch: 0-3, which is 4 blocks (16.0 KiB) from byte 0.
+    Write nothing outside it, since that may overwrite what's inside.
+    Blocks and bytes count from the start of the file.
+
+    """
   with_tool(() => {
     expect run_command("16K --file short.bin --record short.rec --seed 7") == wrote("pass 1 of 2")
     expect run_command("32K --file long.bin --record long.rec --seed 7") == wrote("pass 1 of 2")
     step = "32K --file short.bin --record long.rec"
     expect run_command(step) == wrote("pass 2 of 2")
-    first = run_command("{step} --clean")
+    expect run_command("{step} --clean")
+      == CommandResult { exit_code: 1, stdout: stdout + deleted_line }
     for again in ["{step} --clean", "32K --file next-card/blocks --record long.rec"] {
-      expect run_command(again) == CommandResult {
-        exit_code: 1,
-        stdout: saved_line + first.stdout.trim_suffix(deleted_line),
-      }
+      expect run_command(again) == CommandResult { exit_code: 1, stdout: saved_line + stdout }
     }
   })
 }
