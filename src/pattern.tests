@@ -1,5 +1,5 @@
 import random
-import ./block { Block }
+import ./block { Block, block_size }
 import ./card { Card, History }
 import ./cards { Sample, paired_flaws }
 import ./model
@@ -189,4 +189,57 @@ test "in any order, a wrap is only named if most blocks share their cell as it s
 
   expect 2 * wrapped > design.claimed - length
   if design.defects.is_empty() { expect length == design.real }
+}
+
+type Change = blank | scramble | flip
+type Near = Int where 0 <= it <= 8
+type FewPasses = Int where 2 <= it <= 4
+
+// From this block on, one round's reads are changed.
+data Mishap { round: Near, first: Near, change: Change }
+
+// A healthy card of 8 blocks, which misreads in some rounds.
+type Moody {
+  card: SimulatedCard = SimulatedCard(Design { claimed: 8, real: 8 }),
+  discards_from: Near,
+  mishaps: List<Mishap>,
+  round: Int = -1,
+  is_reading: Bool = true,
+  held_something: Set<Address> = Set(),
+}
+
+Moody is Card {
+  fn claimed_blocks(self) -> BlockCount { 8 }
+  spec fn history(self) -> History { @card.history() }
+
+  fn write(edit self, address: Address, contents: Block) {
+    if replace(edit @is_reading, false) { @round += 1 }
+    @card.write(address, contents)
+  }
+
+  fn read(edit self, address: Address, edit contents: Block) {
+    @is_reading = true
+    @card.read(address, edit contents)
+    mishap = @mishaps.first_where(one => one.round % 4 == @round and one.first <= address)
+    change = mishap?.change else if address >= @discards_from { Change.blank } else { none }
+    match change {
+      some(:blank) => contents.fill(0)
+      some(:scramble) => contents.fill(0x5a)
+      some(:flip) => contents[block_size / 2] ^= 1
+      none => {}
+    }
+
+    if change != :blank { @held_something.add(address) }
+  }
+}
+
+test "a discard is named just where the last blocks were blank in every read" (
+  discards_from: Near,
+  mishaps: List<Mishap>,
+  passes: FewPasses,
+) {
+  var card = Moody { discards_from, mishaps }
+  named = recognize(survey.run(edit card, survey.Plan { passes }))
+  first = (card.held_something.keys().max() else -1) + 1
+  if first <= 6 { expect named == :discards(first) } else { expect named is not some(:discards(_)) }
 }
