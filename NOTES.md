@@ -40,7 +40,8 @@
 - The pattern is a wrap only if most addresses past the first lap were seen, in any pass, to share
   storage with their place in that lap: both had the data of one address, of whichever lap. And no
   two sound blocks may be a whole number of laps apart.
-- The pattern is a discard only if no address past the last sound block was seen to share storage.
+- The pattern is a discard only from where every read was blank, in every pass, and only if no address
+  past the last sound block was seen to share storage.
 - A fake that has other flaws too may only be said to fail from some block on, as when half its real
   blocks are dead or garbled, or it has a large alias.
 - A report lists every finding, however long that makes it.

@@ -206,7 +206,7 @@ pair of kinds of flaw:
   it. So is a wrap or a discard, on a card with no alias. A card that wraps and has no flaws is named
   with its real size, in whatever order the blocks reach it.
 
-On generated cards alone, random data is stored in the recommended stretch and read back. Other
+On generated cards alone, a discard is named just where every read was blank, and random data is stored in the recommended stretch and read back. Other
 tests check that a pair of passes sets every bit both ways, that a wrong bit breaks the seal, and
 that a damaged label doesn't change a diagnosis, within the limit in NOTES.md. Packing neighbors' wrong
 bits together gives the same findings as keeping each block's own. A few fixed cards are

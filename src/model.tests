@@ -69,7 +69,7 @@ pub fn is_true_pattern(pattern: Pattern, design: Design, faults: [Set<Fault>]) -
         and cell_of(design, address) == cell_of(design, first - 1)
     }
     :discards(first) => first < claimed
-      and faults[first..].all(found => found.has(:lost))
+      and faults[first..].all(found => found.keys() == [:lost])
       and not was_seen_to_fold(design, faults)
     :fails_from(first) => first == failed_from and claimed - first >= 2
     :scattered => claimed - failed_from < 2

@@ -10,7 +10,7 @@ import ./survey { Outcome }
 pub type Pattern =
   | wraps(BlockCount)    // Addresses start again from block 0.
   | repeats(Address)     // Addresses lead to the block just before.
-  | discards(Address)    // Blocks read as blank.
+  | discards(Address)    // Blocks read as blank, in every pass.
   | fails_from(Address)  // They fail in some other way, or in several.
   | scattered            // The failures don't run on to the end of the card.
 
@@ -21,6 +21,8 @@ pub fn recognize(outcome: Outcome) -> Pattern? {
       and every run in outcome.findings.runs { run.span.end <= outcome.claimed } {
     is_true(found, outcome.findings.runs, outcome.claimed)
   }
+
+  claim if result is some(:discards(first)) { first >= outcome.clues.lost_from }
 
   (runs, claimed) = (outcome.findings.runs[..], outcome.claimed)
   if runs.is_empty() { return none }
@@ -34,12 +36,12 @@ pub fn recognize(outcome: Outcome) -> Pattern? {
 
   // A card that wraps ends in blank blocks too, if its last lap ends among dead ones.
   may_discard = not runs.any(run => shares_from(run, failed_from))
+  lost = runs.filter(run => run.fault is :lost)
+  lost_from = max(start_of_failed_tail(lost, claimed), outcome.clues.lost_from)
+  if may_discard and claimed - lost_from >= 2 { return :discards(lost_from) }
+
   for run in runs {
     if run.span.end < claimed { continue }
-    if run.fault is :lost and run.span.count() >= 2 and may_discard {
-      return :discards(run.span.first)
-    }
-
     if run.fault is :misplaced(source) and repeats_after(runs, source, claimed) {
       return :repeats(source + 1)
     }

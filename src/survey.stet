@@ -4,6 +4,7 @@ part survey_proof
 import bytes { Bytes }
 import ./block { Block, Label, Pass, block_size }
 import ./card { Card, History }
+import ./clues { Clues }
 import ./diagnosis
 import ./findings { Findings }
 import ./signature { Signature }
@@ -15,7 +16,7 @@ import ./suspects { Suspects }
 pub type PassCount = Int where 2 <= it <= 1 << 32
 
 pub data Plan { passes: PassCount = 2, seed: u64 = 1 }
-pub data Outcome { claimed: BlockCount, findings: Findings, stretch: Span? }
+pub data Outcome { claimed: BlockCount, findings: Findings, clues: Clues, stretch: Span? }
 
 // Each counts from 1, as the card's owner is told it.
 pub type Round = pass(Int) | retest(Int)
@@ -30,6 +31,7 @@ pub type Survey {
   findings: Findings = Findings(),
   suspects: Suspects = Suspects(),
   retest: Suspects = Suspects(),
+  clues: Clues = Clues(),
 } where rounds_read <= plan.passes + retests
 
 pub Survey is Bytes
@@ -102,9 +104,9 @@ pub fn Survey.read_back(edit self, edit card: any Card) {
 
   (spans, pass) = (@spans(), @pass())
   if @round() is :pass(_) {
-    check_all(edit card, spans, pass, @plan.seed, edit @findings, edit @suspects)
+    check_all(edit card, spans, pass, @plan.seed, edit @findings, edit @suspects, edit @clues)
   } else {
-    check_all(edit card, spans, pass, @plan.seed, edit @findings, edit @retest)
+    check_all(edit card, spans, pass, @plan.seed, edit @findings, edit @retest, edit @clues)
   }
 
   @rounds_read += 1
@@ -116,7 +118,12 @@ pub fn Survey.outcome(take self) -> Outcome {
 
   var findings = take @findings
   @suspects.settle(@retest, edit findings)
-  Outcome { claimed: @claimed, stretch: stretch.recommend(findings, @claimed), findings }
+  Outcome {
+    claimed: @claimed,
+    stretch: stretch.recommend(findings, @claimed),
+    findings,
+    clues: @clues,
+  }
 }
 
 // Takes every round at once.
@@ -185,6 +192,7 @@ fn check_all(
   seed: u64,
   edit findings: Findings,
   edit suspects: Suspects,
+  edit clues: Clues,
 ) {
   proved require is_filled(card.history().written, spans, pass, seed)
   spec start = state(old card, old findings, old suspects)
@@ -205,7 +213,8 @@ fn check_all(
         }
       }
 
-      check(edit card, Label { address, pass, seed }, edit found, edit findings, edit suspects)
+      expected = Label { address, pass, seed }
+      check(edit card, expected, edit found, edit findings, edit suspects, edit clues)
     }
   }
 
@@ -240,6 +249,7 @@ fn check(
   edit found: Block,
   edit findings: Findings,
   edit suspects: Suspects,
+  edit clues: Clues,
 ) {
   proved require holds(card.history().written, expected)
   spec start = state(old card, old findings, old suspects)
@@ -250,7 +260,9 @@ fn check(
   claim follows(start, state(card, findings, suspects), [Span.single(expected.address)])
 
   card.read(expected.address, edit found)
-  match diagnosis.diagnose(found, expected) {
+  diagnosed = diagnosis.diagnose(found, expected)
+  clues.note(expected, diagnosed)
+  match diagnosed {
     none => suspects.add(expected, [])
     some(:flipped(bits)) => suspects.add(expected, bits)
     some(fault) => findings.record(expected.address, fault)
