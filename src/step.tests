@@ -265,6 +265,28 @@ test "a card that wraps is said to, whichever lap it kept" with scenarios {
   })
 }
 
+test "an earlier test's leftovers aren't called a wrap" with scenarios {
+  with_tool(() => {
+    expect run_command("16K --file old.bin --record old.rec --seed 8").exit_code == 4
+    old_blocks = contents_of("old.bin")
+    is_low = each(false, true)
+    for _ in 0..2 {
+      take_steps(1)
+      own = contents_of("a.bin")
+      halves = if is_low {
+        [old_blocks[8192..], own[8192..]]
+      } else {
+        [own[..8192], old_blocks[..8192]]
+      }
+
+      write_file("a.bin", concat(halves))
+    }
+
+    pattern = if is_low { "scattered faults" } else { "every block from 2 on failed" }
+    expect run_command(command).stdout.lines()[2] == "Pattern: {pattern}."
+  })
+}
+
 // Puts the blocks that a step has changed through the card, and leaves what they read as in the
 // file.
 fn replug(edit simulated: SimulatedCard, before: [u8]) {
