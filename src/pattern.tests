@@ -1,5 +1,5 @@
 import random
-import ./block { Block, block_size }
+import ./block { Block, Label, Position, block_size, build }
 import ./card { Card, History }
 import ./cards { Sample, paired_flaws }
 import ./model
@@ -242,4 +242,37 @@ test "a discard is named just where the last blocks were blank in every read" (
   named = recognize(survey.run(edit card, survey.Plan { passes }))
   first = (card.held_something.keys().max() else -1) + 1
   if first <= 6 { expect named == :discards(first) } else { expect named is not some(:discards(_)) }
+}
+
+// A card with its own storage for each address. Some of them ignore writes, and hold the blocks
+// that a test with seed 2 meant for other addresses, perhaps with a wrong bit.
+type Reused { card: SimulatedCard, leftovers: Map<Address, Address>, wrong: Position? }
+
+Reused is Card {
+  fn claimed_blocks(self) -> BlockCount { @card.claimed_blocks() }
+  spec fn history(self) -> History { @card.history() }
+  fn write(edit self, address: Address, contents: Block) { @card.write(address, contents) }
+
+  fn read(edit self, address: Address, edit contents: Block) {
+    @card.read(address, edit contents)
+    meant_for = @leftovers.get(address) else return
+    contents = build(Label { address: meant_for, pass: 2, seed: 2 })
+    if @wrong is some(position) { contents[position / 8] ^= u8(1) << (position % 8) }
+  }
+}
+
+test "a card that shares no storage isn't said to wrap, wherever its leftovers are from" (
+  claimed: Several,
+  wrong: Position?,
+) {
+  for first in 0..claimed {
+    for end in first + 1..=claimed {
+      for source in 0..claimed {
+        moves = List.filled_by(end - first, i => (Address(first + i), Address(source + i)))
+        design = Design { claimed, real: claimed }
+        var card = Reused { card: SimulatedCard(design), leftovers: Map.of_pairs(moves), wrong }
+        expect pattern_on(edit card) is not some(:wraps(_))
+      }
+    }
+  }
 }
