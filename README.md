@@ -187,8 +187,8 @@ Of the parts:
 - The count of failed blocks has each of them once.
 - The pattern is true of the findings. For a wrap, no two sound blocks are a whole number of laps
   apart, and most blocks past the first lap had the same data as their place in it. For a discard, no block past the last sound one was
-  seen to share storage. The findings don't say whether misplaced data is this test's, so an earlier
-  test's leftovers can pass for a wrap.
+  seen to share storage. The findings don't say which passes saw a blank, or whether misplaced data is
+  this test's, so those two things are only tested.
 
 The proofs start from the card's design, and stop at the findings, the count, the pattern and the
 stretch. They cover runs that finish, and don't rule out a panic or running out of memory. That no
@@ -206,7 +206,8 @@ pair of kinds of flaw:
   it. So is a wrap or a discard, on a card with no alias. A card that wraps and has no flaws is named
   with its real size, in whatever order the blocks reach it.
 
-On generated cards alone, a discard is named just where every read was blank, and random data is stored in the recommended stretch and read back. Other
+On generated cards alone, a discard is named just where every read was blank, an earlier test's
+leftovers aren't called a wrap, and random data is stored in the recommended stretch and read back. Other
 tests check that a pair of passes sets every bit both ways, that a wrong bit breaks the seal, and
 that a damaged label doesn't change a diagnosis, within the limit in NOTES.md. Packing neighbors' wrong
 bits together gives the same findings as keeping each block's own. A few fixed cards are

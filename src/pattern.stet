@@ -27,7 +27,7 @@ pub fn recognize(outcome: Outcome) -> Pattern? {
   (runs, claimed) = (outcome.findings.runs[..], outcome.claimed)
   if runs.is_empty() { return none }
   failed_from = start_of_failed_tail(runs, claimed)
-  first_lap = first_lap_length(runs, failed_from, claimed)
+  first_lap = first_lap_length(runs, failed_from, claimed, outcome.clues.count_leftovers())
   if later_lap_length(outcome, first_lap else claimed) is some(length) { return :wraps(length) }
   if first_lap is some(length) { return :wraps(length) }
 
@@ -150,7 +150,12 @@ fn shares_from(run: Run, first: Int) -> Bool {
 // Finds the wrap of a card that kept its first lap. It takes the shortest distance that a block
 // moved and that explains most addresses from there on. It needn't explain all, since a bad cell
 // hides the wrap at each address that leads to it.
-fn first_lap_length(runs: [Run], failed_from: Int, claimed: BlockCount) -> BlockCount? {
+fn first_lap_length(
+  runs: [Run],
+  failed_from: Int,
+  claimed: BlockCount,
+  leftovers: Size,
+) -> BlockCount? {
   claim if result is some(length) and every run in runs { run.span.end <= claimed } {
     length >= failed_from and mostly_wraps(runs, length, claimed)
   }
@@ -178,7 +183,7 @@ fn first_lap_length(runs: [Run], failed_from: Int, claimed: BlockCount) -> Block
   lengths.dedup()
   prove every length in lengths { distances.has(length) }
   for length in lengths {
-    if 2 * count_wrapped(runs, length) > claimed - length { return length }
+    if 2 * (count_wrapped(runs, length) - leftovers) > claimed - length { return length }
   }
 
   none
@@ -221,8 +226,7 @@ fn wrapped_part(run: Run, length: BlockCount) -> Span? {
 // addresses one lap below those then hold their data.
 fn later_lap_length(outcome: Outcome, limit: BlockCount) -> BlockCount? {
   claim if result is some(length) {
-    fits_one_lap(outcome.findings.runs, length, outcome.claimed)
-      and mostly_wraps(outcome.findings.runs, length, outcome.claimed)
+    is_true(:wraps(length), outcome.findings.runs, outcome.claimed)
   }
 
   // An alias can make the shortest distance misleading, but it seldom moves as many blocks.
@@ -232,7 +236,7 @@ fn later_lap_length(outcome: Outcome, limit: BlockCount) -> BlockCount? {
   shortest = try drops.map(drop => drop.distance).min()
   near = drops.filter(drop => drop.distance < 2 * shortest)
   length = (try near.max_by(drop => drop.blocks)).distance
-  if length < limit and wraps_at(outcome.findings, length, outcome.claimed) { length } else { none }
+  if length < limit and wraps_at(outcome, length) { length } else { none }
 }
 
 // This many blocks in a row were found this far below where they were meant to be.
@@ -244,11 +248,13 @@ fn drop_of(run: Run) -> Drop? {
   Drop { blocks: run.period, distance: try BlockCount.of((try run.meant_for(last)) - last) }
 }
 
-fn wraps_at(findings: Findings, length: BlockCount, claimed: BlockCount) -> Bool {
+fn wraps_at(outcome: Outcome, length: BlockCount) -> Bool {
   claim if result {
-    fits_one_lap(findings.runs, length, claimed) and mostly_wraps(findings.runs, length, claimed)
+    is_true(:wraps(length), outcome.findings.runs, outcome.claimed)
   }
 
+  findings = outcome.findings
+  claimed = outcome.claimed
   var sound_places = BitSet(), wrapped = 0
   for address in 0..claimed {
     invariant fits_one_lap(findings.runs, length, address)
@@ -264,7 +270,7 @@ fn wraps_at(findings: Findings, length: BlockCount, claimed: BlockCount) -> Bool
     if address >= length and shares_with_place(findings, address, length) { wrapped += 1 }
   }
 
-  length < claimed and 2 * wrapped > claimed - length
+  length < claimed and 2 * (wrapped - outcome.clues.count_leftovers()) > claimed - length
 }
 
 fn shares_with_place(findings: Findings, address: Address, length: BlockCount) -> Bool {

@@ -261,7 +261,7 @@ fn check(
 
   card.read(expected.address, edit found)
   diagnosed = diagnosis.diagnose(found, expected)
-  clues.note(expected, diagnosed)
+  clues.note(expected, found, diagnosed)
   match diagnosed {
     none => suspects.add(expected, [])
     some(:flipped(bits)) => suspects.add(expected, bits)
