@@ -39,8 +39,8 @@
   two or more wrong at each end that holds it.
 - The pattern is a wrap only if most addresses past the first lap were seen, in any pass, to share
   storage with their place in that lap: both had the data of one address, of whichever lap. And no
-  two sound blocks may be a whole number of laps apart. Each address that held another test's misplaced
-  block takes one from that count.
+  two sound blocks may be a whole number of laps apart, nor may a sound block's place have kept
+  another lap's data. Each address that held another test's misplaced block takes one from the count.
 - The pattern is a discard only from where every read was blank, in every pass, and only if no address
   past the last sound block was seen to share storage.
 - A fake that has other flaws too may only be said to fail from some block on, as when half its real

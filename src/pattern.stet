@@ -267,10 +267,21 @@ fn wraps_at(outcome: Outcome, length: BlockCount) -> Bool {
 
     is_sound = not findings.any_at(address, _ => true)
     if is_sound and not sound_places.add(address % length) { return false }
+    if is_sound and address >= length and has_rival(findings, address, length) { return false }
     if address >= length and shares_with_place(findings, address, length) { wrapped += 1 }
   }
 
   length < claimed and 2 * (wrapped - outcome.clues.count_leftovers()) > claimed - length
+}
+
+// Whether the address's place in the first lap kept another lap's data, or its own. A sound block
+// can't share storage with a place like that.
+fn has_rival(findings: Findings, address: Address, length: BlockCount) -> Bool {
+  place = address % length
+  findings.any_at(place, run => match run.meant_for(place) {
+    some(kept) => kept % length == place and kept != address
+    none => run.fault is not :lost | :garbled
+  })
 }
 
 fn shares_with_place(findings: Findings, address: Address, length: BlockCount) -> Bool {

@@ -175,6 +175,16 @@ test "one flaw doesn't hide a wrap that kept its last lap" {
   expect pattern_through_cache(design, (:rising, :rising)) == :wraps(8)
 }
 
+test "a large alias isn't a wrap, if blocks past it have storage of their own" {
+  design = Design {
+    claimed: 23,
+    real: 23,
+    defects: [defect(0, 8, :alias(10)), defect(8, 10, :dead)],
+  }
+
+  expect pattern_through_cache(design, (:rising, :rising)) == :scattered
+}
+
 test "in any order, a wrap is only named if most blocks share their cell as it says" (
   sample: Sample,
   orders: (Order, Order),

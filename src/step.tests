@@ -254,10 +254,12 @@ test "a card that wraps is said to, whichever lap it kept" with scenarios {
   with_tool(() => {
     step = "1M --file a.bin --record a.rec"
     lap_size = 256 * 1024
+    has_blank = each(false, true)
     for _ in 0..2 {
       expect run_command(step).exit_code == 4
       kept = copy contents_of("a.bin")[each(0..4) * lap_size..][..lap_size]
-      write_file("a.bin", concat([kept, kept, kept, kept]))
+      first = if has_blank { concat([[u8(0); block_size], kept[block_size..]]) } else { copy kept }
+      write_file("a.bin", concat([first, kept, kept, kept]))
     }
 
     expect run_command(step).stdout.lines()[2]
