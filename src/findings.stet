@@ -94,13 +94,7 @@ pub fn Findings.record_all(edit self, span: Span, fault: Fault) {
 
   claim every a: Address { @has_failed(a) == ((old self).has_failed(a) or span.has(a)) }
 
-  for address in span.first..span.end {
-    invariant every a: Address {
-      @has_failed(a) == ((old self).has_failed(a) or span.first <= a < address)
-    }
-
-    @record(address, fault)
-  }
+  for address in span.first..span.end { @record(address, fault) }
 }
 
 pub fn Findings.is_known(self, address: Address, fault: Fault) -> Bool {

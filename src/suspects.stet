@@ -65,7 +65,6 @@ pub fn Suspects.settle(self, retest: Suspects, edit findings: Findings) {
 
   retested = retest.joined()
   verdicts = @joined().flat_map(patch => patch.compare(retested))
-  prove every a: Address { @has(a) == is_judged(verdicts, a) }
 
   // A sweep for each kind lets neighbors join into runs.
   in_sweeps = verdicts.sorted_by(verdict => verdict.fault is :flipped(_))
@@ -93,7 +92,6 @@ fn Patch.compare(self, retested: [Patch]) -> List<Verdict> {
   before = Set.of(@bits)
   var verdicts = List<Verdict>(), first: Int = @span.first
   while first < @span.end {
-    invariant @span.first <= first <= @span.end
     invariant if not @bits.is_empty() {
       every a: Address { is_judged(verdicts, a) == (@span.first <= a < first) }
     }
@@ -124,7 +122,6 @@ fn Suspects.joined(self) -> List<Patch> {
 
   var joined = List<Patch>()
   all = List.filled_by(@patches.size, index => index)
-  prove every index in 0..@patches.size { all[index] == index }
   @join(Span { first: 0, end: max_blocks }, all, edit joined)
   joined
 }
