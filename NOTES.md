@@ -1,5 +1,10 @@
 # Notes
 
+## Open questions
+- Should a sector with over an eighth of its bits stuck still be called stuck? With two stuck data
+  lines, each block is garbled or not by chance, so the findings grow with SIZE though every block has
+  the same stuck bits. The ticket wants no growth there, but also the same report, and the report wins.
+
 ## Rules that must always hold
 1. A healthy card is never faulted.
 2. A block that comes back different from what was written, even by one bit, is never called sound.
@@ -25,7 +30,8 @@
 - K, M, G and T are powers of 1,024, with or without a B, and a size is a whole number of blocks.
 - There are at least two passes, since one can't show stale data or try each bit both ways.
 - Blocks are written from the top down, so of addresses that share storage, the lowest tests sound.
-  Through a file, that holds for a card that wraps. Of others, any in the lowest batch may, or none.
+  Through a file, that holds for a card that wraps. Other addresses that share storage may be flushed
+  together, and then any one of them may test sound, or none.
 - A block that fails in any pass has failed. One that fails in several ways has a line for each.
 - The stretch may hold one of two addresses that share storage: the one that kept its own data in
   every pass. It's then only safe while nothing is written outside it, and the report says so.

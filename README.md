@@ -86,7 +86,7 @@ or the card isn't plugged in, the line is just left out.
 - It has only been tried on ordinary files, and not on a real card. Devices are refused.
 
 For a healthy card, memory and RECORD don't grow with SIZE. On a server's own disk, the three steps of
-a 16G test took 21, 25 and 8 seconds, with 2 MB of memory and a RECORD of 79 bytes.
+a 16G test took 21, 25 and 8 seconds, with 2 MB of memory and a RECORD of under 100 bytes.
 
 Nor do they grow if every block has the same stuck bits. With one stuck in every byte, a 256M test
 took 3 MB of memory and a RECORD of 33 KB, and up to 7 seconds a step. But findings that differ from
@@ -95,8 +95,7 @@ bits at different places in each block, a 16M test took 130 MB and a RECORD of 1
 like that gets no verdict. Two stuck bits in every byte make findings of that kind too, since each
 block is then garbled or not by chance.
 
-A RECORD in the format from before `Saved report` was added is refused, so that test has to start
-over.
+A RECORD in an earlier version's format is refused, so that test has to start over.
 
 ## Testing a simulated card
     $ tmp/cardtruth 1G --real 64M --stuck-low 700=12
@@ -155,7 +154,8 @@ Of one step on a card that's plugged in, where a *round* is a pass or a retest:
 - A round is read back only if RECORD says that it was written, and RECORD only comes to say so after
   the writing and a flush have succeeded.
 - Reading a round back covers all of its blocks, unless an error cuts it short. Either way, it marks
-  those that read wrong, keeps the earlier marks, and adds no others. When the marks are turned into findings, just the marked blocks fail.
+  those that read wrong, keeps the earlier marks, and adds no others. When the marks are turned into
+  findings, just the marked blocks fail.
 - A round that's waiting to be read is read before RECORD is saved, or else it stays waiting. RECORD
   is saved before any block is written. No save drops a mark that RECORD already had.
 - If an error cuts short the reading of a traced FILE, its marks are saved, unless something else has
@@ -164,7 +164,8 @@ Of one step on a card that's plugged in, where a *round* is a pass or a retest:
 - The exit code is 2 for a refusal or an error, with nothing printed on standard output. Otherwise
   it's 3 if the output was lost, 4 after writing, 1 for a report with findings, and 0 for one with
   none. Whether `--clean` manages to delete FILE makes no difference.
-- A run that has neither read a round back nor written one begins its output with `Saved report:`.
+- If a run has neither read a round back nor written one, any report that it prints begins with
+  `Saved report:`.
 - `--clean` only deletes if you gave it on this run and the test is finished. First it reads
   something that it traces to this test, and flushes a folder.
 - The deletion counts as done if this run's removal succeeded, and only then.
@@ -186,9 +187,9 @@ Of the parts:
 - Packing faults into ranges loses none, changes none and makes none up.
 - The count of failed blocks has each of them once.
 - The pattern is true of the findings. For a wrap, no two sound blocks are a whole number of laps
-  apart, and most blocks past the first lap had the same data as their place in it. For a discard, no block past the last sound one was
-  seen to share storage. The findings don't say which passes saw a blank, or whether misplaced data is
-  this test's, so those two things are only tested.
+  apart, and most blocks past the first lap had the same data as their place in it. For a discard, no
+  block past the last sound one was seen to share storage. The findings don't say which passes saw a
+  blank, or whether misplaced data is this test's, so those two things are only tested.
 
 The proofs start from the card's design, and stop at the findings, the count, the pattern and the
 stretch. They cover runs that finish, and don't rule out a panic or running out of memory. That no
@@ -207,11 +208,11 @@ pair of kinds of flaw:
   with its real size, in whatever order the blocks reach it.
 
 On generated cards alone, a discard is named just where every read was blank, an earlier test's
-leftovers aren't called a wrap, and random data is stored in the recommended stretch and read back. Other
-tests check that a pair of passes sets every bit both ways, that a wrong bit breaks the seal, and
-that a damaged label doesn't change a diagnosis, within the limit in NOTES.md. Packing neighbors' wrong
-bits together gives the same findings as keeping each block's own. A few fixed cards are
-larger, up to 8G.
+leftovers aren't called a wrap, and random data is stored in the recommended stretch and read back.
+Other tests check that a pair of passes sets every bit both ways, that a wrong bit breaks the seal,
+and that a damaged label doesn't change a diagnosis, within the limit in NOTES.md. Packing neighbors'
+wrong bits together gives the same findings as keeping each block's own. A few fixed cards are larger,
+up to 8G.
 
 For a card that's plugged in, on a simulated disk (src/step.tests):
 - A file that reads as a generated card does gets that card's report, byte for byte. Both take their
