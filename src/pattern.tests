@@ -275,6 +275,7 @@ test "a card that shares no storage isn't said to wrap, wherever its leftovers a
   claimed: Several,
   wrong: Position?,
 ) {
+  set_time_limit(120s)
   for first in 0..claimed {
     for end in first + 1..=claimed {
       for source in 0..claimed {

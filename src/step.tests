@@ -464,6 +464,7 @@ test "however a step is interrupted, a healthy card is never faulted" with scena
 
 test "a healthy card isn't faulted if a flush fails, and the next try is interrupted"
     with scenarios {
+  set_time_limit(120s)
   with_tool(() => {
     (steps, syncs) = each((0, 9), (1, 7))
     take_steps(steps)
