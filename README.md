@@ -92,8 +92,9 @@ Nor do they grow if every block has the same stuck bits. With one stuck in every
 took 3 MB of memory and a RECORD of 33 KB, and up to 7 seconds a step. But findings that differ from
 block to block have to fit in memory and in RECORD, and that isn't checked beforehand. With 512 stuck
 bits at different places in each block, a 16M test took 130 MB and a RECORD of 17 MB, so a whole card
-like that gets no verdict. Two stuck bits in every byte make findings of that kind too, since each
-block is then garbled or not by chance.
+like that gets no verdict. A sector with over an eighth of its bits wrong is garbled, even if they're
+stuck. So two stuck bits in every byte make findings of that kind too, since each block is then garbled
+or not by chance.
 
 A RECORD in an earlier version's format is refused, so that test has to start over.
 
