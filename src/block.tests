@@ -1,6 +1,11 @@
 import crc
 import splitmix
 
+// The tests of other modules use this too.
+pub fn flip(edit block: Block, position: Position) {
+  block[position / 8] ^= u8(1) << (position % 8)
+}
+
 // Follows the format a word at a time, and inverts last.
 fn plain_block(label: Label) -> List<u8> {
   pair = u64((label.pass - 1) / 2)
@@ -40,9 +45,9 @@ test "a pair of passes sets every bit both ways" (address: Address, pair: u16, s
 test "any one wrong bit breaks the seal" {
   var block = build(Label { address: 7, pass: each(1, 2), seed: 1 })
   for bit in 0..block_bits {
-    block[bit / 8] ^= u8(1) << (bit % 8)
+    flip(edit block, bit)
     expect identify(block) is none
-    block[bit / 8] ^= u8(1) << (bit % 8)
+    flip(edit block, bit)
   }
 }
 

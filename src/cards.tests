@@ -6,7 +6,12 @@ import ./survey { Plan }
 
 type RealBlocks = Int where 1 <= it <= 40
 type ExtraBlocks = Int where 0 <= it <= 200
-type FewPasses = Int where 2 <= it <= 5
+pub type FewPasses = Int where 2 <= it <= 5
+
+// A flaw in the cells from `first` up to `end`, which is left out.
+pub fn defect(first: Int, end: Int, flaw: Flaw) -> Defect {
+  Defect { cells: Span { first, end }, flaw }
+}
 
 // Any value of this is a card that can be built, and a way to test it.
 pub data Sample {
@@ -25,10 +30,8 @@ pub fn Sample.design(self) -> Design {
   defects = @flaws.map(((start, length, flaw)) => {
     first = Int(start) % @real
     count = 1 + Int(length) % (@real - first)
-    Defect {
-      cells: Span { first, end: first + count },
-      flaw: if flaw is :alias(target) { :alias(target % (@real - count + 1)) } else { flaw },
-    }
+    folded: Flaw = if flaw is :alias(target) { :alias(target % (@real - count + 1)) } else { flaw }
+    defect(first, first + count, folded)
   })
 
   Design { claimed: @real + (@extra else 0), real: @real, beyond: @beyond, defects }
@@ -76,10 +79,7 @@ pub fn paired_flaws() -> List<Design> {
   for (claimed, beyond) in [(6, Beyond.wrap), (20, :wrap), (9, :repeat), (9, :discard)] {
     for low in kinds {
       for high in kinds {
-        defects: List<Defect> = [
-          Defect { cells: Span { first: 1, end: 4 }, flaw: low },
-          Defect { cells: Span { first: 3, end: 6 }, flaw: high },
-        ]
+        defects: List<Defect> = [defect(1, 4, low), defect(3, 6, high)]
         designs.push(Design { claimed, real: 6, beyond, defects })
       }
     }
@@ -88,12 +88,18 @@ pub fn paired_flaws() -> List<Design> {
   designs
 }
 
+// The card that `arguments_for` asks for. On a command line, --stuck-high outranks --stuck-low,
+// whichever comes first.
+pub fn as_on_command_line(design: Design) -> Design {
+  Design { ..design, defects: design.defects.sorted_by(flawed => flawed.flaw is :stuck(_, true)) }
+}
+
 pub fn arguments_for(design: Design, plan: Plan) -> Text {
   var words = "{4 * design.claimed}K --real {4 * design.real}K --beyond {design.beyond.name}"
   words.add(" --passes {plan.passes} --seed {plan.seed}")
-  for defect in design.defects {
-    cells = "{defect.cells.first}-{defect.cells.end - 1}"
-    words.add(match defect.flaw {
+  for flawed in design.defects {
+    cells = "{flawed.cells.first}-{flawed.cells.end - 1}"
+    words.add(match flawed.flaw {
       :alias(target) => " --alias {cells}={target}"
       :dead => " --dead {cells}"
       :stale => " --stale {cells}"

@@ -1,10 +1,8 @@
 import random
-import ./block { Block, Label, Position, block_size, build }
+import ./block { Block, Label, Position, block_size, build, flip }
 import ./span { Address }
 
 const latest = Label { address: 5, pass: 3, seed: 9 }
-
-fn flip(edit found: Block, position: Position) { found[position / 8] ^= u8(1) << (position % 8) }
 
 fn spliced(head: Block, tail: Block, sectors: Size) -> Block {
   var found = tail

@@ -1,13 +1,11 @@
 // These run the real main on a simulated machine.
 import server/scenarios { CommandResult, run_command }
-import ./cards { Sample, arguments_for, paired_flaws }
+import ./cards { Sample, arguments_for, as_on_command_line, defect, paired_flaws }
 import ./model
 import ./reading { read_report }
 import ./simulator { Defect, Design }
-import ./span { Span }
 import ./survey { Plan }
-
-fn with_tool(scene: fn()) { scenarios.run(main, autostart: false, scene) }
+import ./tool { with_tool }
 
 fn refusal(message: Str) -> CommandResult {
   CommandResult { exit_code: 2, stderr: "cardtruth: {message} (see --help)\n" }
@@ -144,9 +142,7 @@ test "a card that discards, and one whose blocks nearly all have the same stuck 
 }
 
 fn check_report(design: Design, plan: Plan) {
-  // On a command line, --stuck-high outranks --stuck-low, whichever comes first.
-  defects = design.defects.sorted_by(defect => defect.flaw is :stuck(_, true))
-  faults = model.predicted_faults(Design { ..design, defects }, plan)
+  faults = model.predicted_faults(as_on_command_line(design), plan)
   failed_count = faults.count(found => not found.is_empty())
   stretch = model.predicted_stretch(faults)
 
@@ -180,9 +176,9 @@ test "the report is right for every pair of flaws" with scenarios {
 
 test "the report is right for a card that wraps hundreds of times" with scenarios {
   defects: List<Defect> = [
-    Defect { cells: Span { first: 0, end: 2 }, flaw: :stale },
-    Defect { cells: Span { first: 1, end: 3 }, flaw: :torn(5) },
-    Defect { cells: Span { first: 2, end: 4 }, flaw: :stuck(9000, true) },
+    defect(0, 2, :stale),
+    defect(1, 3, :torn(5)),
+    defect(2, 4, :stuck(9000, true)),
   ]
   with_tool(() => check_report(Design { claimed: 2_000, real: 7, defects }, Plan { passes: 3 }))
 }

@@ -1,10 +1,10 @@
 import random
-import ./block { Block, Label, Position, block_size, build }
+import ./block { Block, Label, Position, block_size, build, flip }
 import ./card { Card, History }
-import ./cards { Sample, paired_flaws }
+import ./cards { FewPasses, Sample, defect, paired_flaws }
 import ./model
 import ./simulator { Beyond, Defect, Design, Flaw, SimulatedCard }
-import ./span { Address, BlockCount, Span }
+import ./span { Address, BlockCount }
 import ./survey
 
 type Several = Int where 2 <= it <= 12
@@ -17,10 +17,6 @@ fn pattern_of(take design: Design) -> Pattern? {
 fn pattern_on(edit card: any Card) -> Pattern? {
   outcome = survey.run(edit card, survey.Plan {})
   recognize(outcome)
-}
-
-fn defect(first: Int, end: Int, flaw: Flaw) -> Defect {
-  Defect { cells: Span { first, end }, flaw }
 }
 
 const flaws: List<Flaw> = [:alias(2), :dead, :stale, :torn(4), :stuck(70, true), :flip(0), :noise]
@@ -203,7 +199,6 @@ test "in any order, a wrap is only named if most blocks share their cell as it s
 
 type Change = blank | scramble | flip
 type Near = Int where 0 <= it <= 8
-type FewPasses = Int where 2 <= it <= 4
 
 // From this block on, one round's reads are changed.
 data Mishap { round: Near, first: Near, change: Change }
@@ -230,7 +225,7 @@ Moody is Card {
   fn read(edit self, address: Address, edit contents: Block) {
     @is_reading = true
     @card.read(address, edit contents)
-    mishap = @mishaps.first_where(one => one.round % 4 == @round and one.first <= address)
+    mishap = @mishaps.first_where(one => one.round % 5 == @round and one.first <= address)
     change = mishap?.change else if address >= @discards_from { Change.blank } else { none }
     match change {
       some(:blank) => contents.fill(0)
@@ -267,7 +262,7 @@ Reused is Card {
     @card.read(address, edit contents)
     meant_for = @leftovers.get(address) else return
     contents = build(Label { address: meant_for, pass: 2, seed: 2 })
-    if @wrong is some(position) { contents[position / 8] ^= u8(1) << (position % 8) }
+    if @wrong is some(position) { flip(edit contents, position) }
   }
 }
 

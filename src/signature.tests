@@ -1,10 +1,8 @@
 import random
-import ./block { Position, block_size, build }
+import ./block { block_size, build, flip }
 
 // This test has reached its first retest, which skips pass 4.
 const signature = Signature { seed: 6, claimed: 20, passes: 3, latest: 5 }
-
-fn flip(edit found: Block, position: Position) { found[position / 8] ^= u8(1) << (position % 8) }
 
 test "a block of the test is traced, whatever its pass and wherever it turns up" {
   label = Label { address: each(0, 7, 19), pass: each(1, 2, 3, 5), seed: 6 }

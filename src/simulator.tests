@@ -1,5 +1,6 @@
 import ./block { Block, block_size }
-import ./span { Address, Span }
+import ./cards { defect }
+import ./span { Address }
 
 fn filled(byte: u8) -> Block { [byte; block_size] }
 
@@ -17,7 +18,7 @@ fn numbered(take design: Design) -> List<u8> {
 }
 
 fn one_cell(flaw: Flaw) -> SimulatedCard {
-  SimulatedCard(Design { claimed: 1, real: 1, defects: [Defect { cells: Span.single(0), flaw }] })
+  SimulatedCard(Design { claimed: 1, real: 1, defects: [defect(0, 1, flaw)] })
 }
 
 test "where each address leads" {
@@ -26,12 +27,12 @@ test "where each address leads" {
   expect numbered(Design { claimed: 5, real: 3, beyond: :repeat }) == [1, 2, 5, 5, 5]
   expect numbered(Design { claimed: 5, real: 3, beyond: :discard }) == [1, 2, 3, 0, 0]
 
-  alias = Defect { cells: Span { first: 3, end: 5 }, flaw: :alias(1) }
+  alias = defect(3, 5, :alias(1))
   expect numbered(Design { claimed: 5, real: 5, defects: [alias] }) == [1, 4, 5, 4, 5]
 }
 
 test "a defect shows at every address that leads to its cell" {
-  dead = Defect { cells: Span.single(1), flaw: :dead }
+  dead = defect(1, 2, :dead)
   expect numbered(Design { claimed: 5, real: 3, defects: [dead] }) == [4, 0xff, 3, 4, 0xff]
 }
 
@@ -57,7 +58,7 @@ test "a stuck bit stays, and a flipped one doesn't" {
 
 test "a flip doesn't undo a stuck bit, or another flip" {
   flaws = [each(Flaw.stuck(0, false), Flaw.flip(0)), Flaw.flip(0)]
-  defects = flaws.map(flaw => Defect { cells: Span.single(0), flaw })
+  defects = flaws.map(flaw => defect(0, 1, flaw))
   var card = SimulatedCard(Design { claimed: 1, real: 1, defects })
   expect card.fetch(0)[0] == 0xfe
 }
@@ -69,7 +70,6 @@ test "noise differs from read to read" {
 }
 
 test "both ends of an alias have to exist" {
-  cells = Span { first: 1, end: 3 }
-  expect Defect { cells, flaw: :alias(2) }.fits(4) and not Defect { cells, flaw: :alias(2) }.fits(3)
-  expect Defect { cells, flaw: :alias(0) }.fits(3) and not Defect { cells, flaw: :alias(0) }.fits(2)
+  expect defect(1, 3, :alias(2)).fits(4) and not defect(1, 3, :alias(2)).fits(3)
+  expect defect(1, 3, :alias(0)).fits(3) and not defect(1, 3, :alias(0)).fits(2)
 }

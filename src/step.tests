@@ -9,14 +9,12 @@ import server/scenarios {
 }
 import ./block { block_size }
 import ./card { Card }
-import ./cards { Sample, arguments_for, paired_flaws }
+import ./cards { FewPasses, Sample, arguments_for, as_on_command_line, paired_flaws }
 import ./diagnosis { WrongBit }
-import ./main as tool
 import ./model
 import ./simulator { Design, SimulatedCard }
 import ./survey { Plan }
-
-fn with_tool(scene: fn()) { scenarios.run(tool.main, autostart: false, scene) }
+import ./tool { with_tool }
 
 fn wrote(what: Str) -> CommandResult {
   stdout = "Wrote {what}. Unplug the card, plug it in again, and repeat this command.\n"
@@ -317,9 +315,7 @@ fn keeps_nothing(design: Design) -> Bool {
 }
 
 fn check_against_simulator(design: Design, plan: Plan, cleans_throughout: Bool) {
-  // On a command line, --stuck-high outranks --stuck-low, whichever comes first.
-  defects = design.defects.sorted_by(defect => defect.flaw is :stuck(_, true))
-  var simulated = SimulatedCard(Design { ..design, defects })
+  var simulated = SimulatedCard(as_on_command_line(design))
   expected = run_command(arguments_for(design, plan))
   has_retest = expected.stdout.contains("  stuck  ") or expected.stdout.contains("  flipped  ")
   var rounds = List.filled_by(plan.passes, i => "pass {i + 1} of {plan.passes}")
@@ -396,8 +392,6 @@ test "a stuck data line doesn't make the record grow with the card" with scenari
     expect size < 100_000
   })
 }
-
-type FewPasses = Int where 2 <= it <= 5
 
 // In any one pass, a stuck bit is only wrong in the blocks that were given its opposite.
 test "whichever bits are stuck in every block, the record's size goes by their number alone" (

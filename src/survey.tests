@@ -1,7 +1,7 @@
 import random
 import ./block { Block, Position, block_size }
 import ./card { Card, History }
-import ./cards { Sample, paired_flaws }
+import ./cards { FewPasses, Sample, defect, paired_flaws }
 import ./diagnosis { Fault, WrongBit }
 import ./findings { Run }
 import ./model
@@ -9,7 +9,6 @@ import ./simulator { Beyond, Defect, Design, Flaw, SimulatedCard }
 import ./span { Address, BlockCount, Span }
 
 type Few = Int where 1 <= it <= 12
-type FewPasses = Int where 2 <= it <= 5
 
 fn surveyed(take design: Design, plan: Plan = Plan {}) -> Outcome {
   var card = SimulatedCard(design)
@@ -20,7 +19,7 @@ fn between(first: Int, end: Int) -> Span { Span { first, end } }
 
 // A card of 8 blocks, with these flaws in blocks 2 and 3.
 fn flawed(flaws: [Flaw]) -> Design {
-  Design { claimed: 8, real: 8, defects: flaws.map(flaw => Defect { cells: between(2, 4), flaw }) }
+  Design { claimed: 8, real: 8, defects: flaws.map(flaw => defect(2, 4, flaw)) }
 }
 
 test "a healthy card is never faulted" (size: Few, passes: FewPasses, seed: u64) {
@@ -108,7 +107,7 @@ test "just the flawed blocks fail, however their flaws combine" (sample: Sample)
   design = Sample { ..sample, extra: none, flaws: lasting }.design()
   runs = surveyed(design, sample.plan()).findings.runs
   for address in 0..design.claimed {
-    is_flawed = design.defects.any(defect => defect.cells.has(address))
+    is_flawed = design.defects.any(one => one.cells.has(address))
     expect runs.any(found => found.span.has(address)) == is_flawed
   }
 }
@@ -164,10 +163,7 @@ test "the outcome agrees with a witness that kept a copy of every block" (sample
 }
 
 test "a card that wraps thousands of times, with flaws that overlap" {
-  defects = [
-    Defect { cells: between(0, 2), flaw: :stuck(9000, true) },
-    Defect { cells: between(1, 3), flaw: :stuck(9001, false) },
-  ].list()
+  defects: List<Defect> = [defect(0, 2, :stuck(9000, true)), defect(1, 3, :stuck(9001, false))]
   high = WrongBit { position: 9000, reads_one: true }
   low = WrongBit { position: 9001, reads_one: false }
   outcome = surveyed(Design { claimed: 10_003, real: 5, defects })
