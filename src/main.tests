@@ -2,7 +2,7 @@
 import server/scenarios { CommandResult, run_command }
 import ./cards { Sample, arguments_for, as_on_command_line, defect, paired_flaws }
 import ./model
-import ./reading { read_report }
+import ./report_parser { parse_report }
 import ./simulator { Defect, Design }
 import ./survey { Plan }
 import ./tool { with_tool }
@@ -148,7 +148,7 @@ fn check_report(design: Design, plan: Plan) {
 
   ran = run_command(arguments_for(design, plan))
   expect ran.stderr == "" and ran.exit_code == if failed_count == 0 { 0 } else { 1 }
-  report = read_report(ran.stdout)
+  report = parse_report(ran.stdout)
   expect report.claimed == design.claimed and report.plan == plan
   expect report.failed_count == failed_count and (report.pattern is none) == (failed_count == 0)
   if report.pattern is some(named) { expect model.is_true_pattern(named, design, faults) }

@@ -1,4 +1,4 @@
-// Reads a printed report back, as its owner would. Any word that's out of place fails the test.
+// Parses a printed report, as its owner would. Any word that's out of place fails the test.
 import printf
 import ./diagnosis { Fault, WrongBit }
 import ./pattern { Pattern }
@@ -16,29 +16,29 @@ pub data Report {
   has_warning: Bool = false,
 }
 
-pub fn read_report(text: Str) -> Report {
+pub fn parse_report(text: Str) -> Report {
   lines = text.lines()
   [size, passes, seed] = blanks(lines[0], "Tested * in * passes, with seed *.") else {
-    unreadable(lines[0])
+    unexpected(lines[0])
   }
 
   claimed = blocks(size)
-  plan = Plan { passes: number(passes), seed: seed.to_u64() else unreadable(seed) }
+  plan = Plan { passes: number(passes), seed: seed.to_u64() else unexpected(seed) }
   var report = Report { claimed, plan, faults: List.filled(claimed, List<Fault>()) }
   var at = 2
   if lines[1] != "HEALTHY: every block read back as it was written." {
     report.failed_count = blocks(blank(lines[1], "FAULTY: * failed."))
-    report.pattern = read_pattern(blank(lines[2], "Pattern: *."))
+    report.pattern = parse_pattern(blank(lines[2], "Pattern: *."))
     expect lines[3] == "" and lines[4] == "Failed blocks:"
-    rows = lines[5..].find("") else unreadable(text)
-    firsts = lines[5..5 + rows].map(row => read_span(row.trim().cut(' ').0).first)
+    rows = lines[5..].find("") else unexpected(text)
+    firsts = lines[5..5 + rows].map(row => parse_span(row.trim().cut(' ').0).first)
     expect firsts.is_sorted()
-    for row in lines[5..5 + rows] { report.read_row(row) }
+    for row in lines[5..5 + rows] { report.parse_row(row) }
     at = 5 + rows
   }
 
   expect lines[at] == ""
-  report.read_stretch(blank(lines[at + 1], "Largest sound stretch: *."))
+  report.parse_stretch(blank(lines[at + 1], "Largest sound stretch: *."))
   report.has_warning = lines.size > at + 2
   if report.has_warning {
     expect lines[at + 2..] == ["Write nothing outside it, since that may overwrite what's inside."]
@@ -47,27 +47,27 @@ pub fn read_report(text: Str) -> Report {
   report
 }
 
-fn Report.read_stretch(edit self, text: Str) {
+fn Report.parse_stretch(edit self, text: Str) {
   if text == "none" { return }
-  [range, size, byte] = blanks(text, "*, which is * from byte *") else unreadable(text)
-  stretch = read_span(range)
+  [range, size, byte] = blanks(text, "*, which is * from byte *") else unexpected(text)
+  stretch = parse_span(range)
   expect blocks(size) == stretch.end - stretch.first
   @stretch = stretch
   @first_byte = number(byte)
 }
 
-fn Report.read_row(edit self, row: Str) {
+fn Report.parse_row(edit self, row: Str) {
   words = row.words().list()
-  span = read_span(words[0])
+  span = parse_span(words[0])
   detail = words[2..].join(" ")
   if words[1] != "misplaced" {
-    fault = read_fault(words[1], detail)
+    fault = parse_fault(words[1], detail)
     for address in span.first..span.end { @faults[address].push(fault) }
     return
   }
 
   sources = blank(detail, "holds the data meant for *")
-  meant_for = read_span(sources.trim_suffix(", over and over"))
+  meant_for = parse_span(sources.trim_suffix(", over and over"))
   expect meant_for.count() <= span.count()
   expect sources.ends_with(", over and over") == (meant_for.count() < span.count())
   var source = meant_for.first
@@ -77,28 +77,28 @@ fn Report.read_row(edit self, row: Str) {
   }
 }
 
-fn read_fault(name: Str, detail: Str) -> Fault {
+fn parse_fault(name: Str, detail: Str) -> Fault {
   match name {
     "lost" if detail == "reads as blank" => :lost
     "garbled" if detail == "holds data that was never written" => :garbled
     "stale" => :stale(number(blank(detail, "still holds the data of pass *")))
     "torn" => :torn(number(blank(detail, "has * of 8 sectors from the latest write")))
-    "stuck" => :stuck(read_bits(detail, "bit * stuck at *"))
+    "stuck" => :stuck(parse_bits(detail, "bit * stuck at *"))
     "flipped" =>
-      :flipped(read_bits(blank(detail, "*, not confirmed as stuck"), "bit * misread as *"))
-    else => unreadable("{name} {detail}")
+      :flipped(parse_bits(blank(detail, "*, not confirmed as stuck"), "bit * misread as *"))
+    else => unexpected("{name} {detail}")
   }
 }
 
-fn read_bits(text: Str, form: Str) -> List<WrongBit> {
+fn parse_bits(text: Str, form: Str) -> List<WrongBit> {
   text.split_text(", ").map(item => {
-    [position, value] = blanks(item, form) else unreadable(item)
+    [position, value] = blanks(item, form) else unexpected(item)
     expect value is "0" | "1"
     WrongBit { position: number(position), reads_one: value == "1" }
   })
 }
 
-fn read_pattern(text: Str) -> Pattern {
+fn parse_pattern(text: Str) -> Pattern {
   if blanks(text, "addresses wrap around every *") is some([size]) { return :wraps(blocks(size)) }
   if blanks(text, "every address from * on repeats block *") is some([first, repeated]) {
     expect number(repeated) == number(first) - 1
@@ -113,24 +113,24 @@ fn read_pattern(text: Str) -> Pattern {
   :fails_from(number(blank(text, "every block from * on failed")))
 }
 
-fn read_span(text: Str) -> Span {
+fn parse_span(text: Str) -> Span {
   (first, last) = text.cut('-')
   Span { first: number(first), end: number(last else first) + 1 }
 }
 
-// Reads an amount such as "16 blocks (64.0 KiB)", whose parts have to agree.
+// Parses an amount such as "16 blocks (64.0 KiB)", whose parts have to agree.
 fn blocks(text: Str) -> Int {
-  [digits, noun, size] = blanks(text, "* * (*)") else unreadable(text)
+  [digits, noun, size] = blanks(text, "* * (*)") else unexpected(text)
   count = number(digits)
   expect noun == if count == 1 { "block" } else { "blocks" }
   expect size == printf.format_size(count * 4096, :binary)
   count
 }
 
-fn number(text: Str) -> Int { text.parse_digits(10) else unreadable(text) }
+fn number(text: Str) -> Int { text.parse_digits(10) else unexpected(text) }
 
 fn blank(text: Str, form: Str) -> Text {
-  [only] = blanks(text, form) else unreadable(text)
+  [only] = blanks(text, form) else unexpected(text)
   only
 }
 
@@ -149,4 +149,4 @@ fn blanks(text: Str, form: Str) -> List<Text>? {
   found
 }
 
-fn unreadable(text: Str) -> never { panic("the report can't be read at: {text}") }
+fn unexpected(text: Str) -> never { panic("the report can't be parsed at: {text}") }
