@@ -8,11 +8,12 @@ import ./span { Address, BlockCount, Span }
 import ./step { Request }
 import ./survey { PassCount, Plan }
 
-// Fills a simulated memory card with checked 4 KiB blocks, reads them back, and reports its faults
-// and its largest sound stretch. Exits with 0 if the card is healthy, and 1 if it's faulty.
-// BLOCKS is a block or a range, such as 5 or 5-9. Blocks and bits count from 0.
+// Fills a memory card with checked 4 KiB blocks, reads them back, and reports its faults and its
+// largest sound stretch. Exits with 0 if the card is healthy, and 1 if it's faulty.
 // With --file and --record, it tests a card that's plugged in, a step at a time. After a step that
 // exits with 4, unplug the card, plug it in again, and repeat the command.
+// Without them, it tests a simulated card, which has the faults that the options give it.
+// BLOCKS is a block or a range, such as 5 or 5-9. Blocks and bits count from 0.
 pub type Options {
   size: Capacity,                      // what the card claims to hold, such as 64M or 32G
   real: Capacity?,                     // what it really holds, if that's less
