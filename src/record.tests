@@ -5,6 +5,9 @@ import ./survey { Plan }
 
 with Fs, Disk, FileInfo, FileControl = FakeDisk.new()
 
+// For the tests of other modules, which look into the record that a step has left.
+pub fn decoded(saved: [u8]) -> Record { decode(saved) else panic("the record is damaged") }
+
 fn fresh(is_written: Bool = false) -> Record { Record { survey: Survey(4, Plan {}), is_written } }
 
 test "a survey that's saved and read between rounds ends as one that isn't" (sample: Sample) {

@@ -1,10 +1,8 @@
-// These run the real main on a simulated machine, whose disk stands for both the card and the
-// computer.
-import bytes
+// These run the real main on a simulated machine.
 import codec
 import sim
 import server/scenarios {
-  power_loss, CommandResult, check_concurrent, main_host, read_file, read_file_bytes, remove_file,
+  CommandResult, check_concurrent, main_host, power_loss, read_file, read_file_bytes, remove_file,
   run_command, write_file,
 }
 import ./block { block_size }
@@ -14,28 +12,10 @@ import ./diagnosis { WrongBit }
 import ./model
 import ./simulator { Design, SimulatedCard }
 import ./survey { Plan }
-import ./tool { with_tool }
-
-fn wrote(what: Str) -> CommandResult {
-  stdout = "Wrote {what}. Unplug the card, plug it in again, and repeat this command.\n"
-  CommandResult { exit_code: 4, stdout }
+import ./tool {
+  command, contents_of, damage, deleted_line, expect_refusal, files, healthy, is_refusal, notice,
+  saved_healthy, saved_line, take_steps, with_tool, wrote,
 }
-
-fn is_refusal(ran: CommandResult, words: Str) -> Bool {
-  ran.exit_code == 2 and ran.stdout == "" and ran.stderr.contains(words)
-}
-
-const healthy = """
-  Tested 4 blocks (16.0 KiB) in 2 passes, with seed 7.
-  HEALTHY: every block read back as it was written.
-
-  Largest sound stretch: 0-3, which is 4 blocks (16.0 KiB) from byte 0.
-  Blocks and bytes count from the start of the file.
-
-  """
-
-const saved_line = "Saved report: this run tested no card. To test another, use a new --record.\n"
-const saved_healthy = "{saved_line}{healthy}"
 
 test "two tests, a photo and a mix-up" with scenarios {
   stale = """
@@ -63,29 +43,6 @@ test "two tests, a photo and a mix-up" with scenarios {
     expect run_command("16K --file b.bin --record b.rec") == CommandResult { stdout: healthy }
     expect read_file("photo.jpg") == "the only copy of a wedding photo\n"
   })
-}
-
-const command = "16K --file a.bin --record a.rec --seed 7"
-
-fn take_steps(count: Int) {
-  for _ in 0..count { expect run_command(command).exit_code == 4 }
-}
-
-// The fake disk lists a file that has lost its name under a NUL, until it gets round to freeing it.
-fn files() -> Map<Text, List<u8>> {
-  var named = main_host().edit_disk(disk => copy disk.files)
-  named.retain((name, _) => not name.has(0))
-  named
-}
-
-fn contents_of(path: Str) -> List<u8> { read_file_bytes(path) else panic("no such file") }
-
-fn expect_refusal(arguments: Str, words: Str) {
-  before = files()
-  ran = run_command(arguments)
-  expect (arguments, ran.exit_code, ran.stdout) == (arguments, 2, "")
-  expect ran.stderr.contains(words)
-  expect files() == before
 }
 
 test "a first step that's refused creates nothing" with scenarios {
@@ -406,13 +363,6 @@ test "whichever bits are stuck in every block, the record's size goes by their n
   })
 }
 
-// Inverts a bit of the block, as it's stored.
-fn damage(address: Int) {
-  var file = contents_of("a.bin")
-  file[address * block_size + 100] ^= 1
-  write_file("a.bin", file)
-}
-
 test "a retest that finds nothing of the test looks at the rest of the file" with scenarios {
   with_tool(() => {
     take_steps(1)
@@ -425,13 +375,6 @@ test "a retest that finds nothing of the test looks at the rest of the file" wit
     expect run_command(command) == wrote("retest 2 of 2")
     expect run_command(command).stdout.lines()[5] == "  0  lost       reads as blank"
   })
-}
-
-// What the next report begins with, going by the record.
-fn notice() -> Text {
-  saved = read_file_bytes("a.rec") else return ""
-  state = bytes.try_decode<Record>(saved[24..]) else panic("the record is damaged")
-  if state.survey.is_finished() { saved_line } else { "" }
 }
 
 // Returns the report without its notice. Only what has been flushed survives from one step to the
@@ -657,7 +600,6 @@ test "two cards can be tested at once, but not through one file" with scenarios 
   })
 }
 
-const deleted_line = "Deleted the test's file.\n"
 const cleaned = "{healthy}{deleted_line}"
 const saved_cleaned = "{saved_line}{cleaned}"
 const clean_command = "{command} --clean"
