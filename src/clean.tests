@@ -22,7 +22,17 @@ fn expect_kept(arguments: Str, words: Str) {
   expect files() == before
 }
 
-test "--clean may be given at every step, or only afterward" with scenarios {
+test "--clean may be given at every step, and only the last one deletes" with scenarios {
+  with_tool(() => {
+    expect run_command(clean_command) == wrote("pass 1 of 2")
+    expect run_command(clean_command) == wrote("pass 2 of 2")
+    expect run_command(clean_command) == CommandResult { stdout: cleaned }
+    expect files().keys() == ["a.rec"]
+    expect run_command(clean_command) == CommandResult { stdout: saved_healthy }
+  })
+}
+
+test "the next test can reuse the file's name, and be cleaned after its report" with scenarios {
   larger = """
     Tested 8 blocks (32.0 KiB) in 2 passes, with seed 8.
     HEALTHY: every block read back as it was written.
@@ -32,11 +42,8 @@ test "--clean may be given at every step, or only afterward" with scenarios {
 
     """
   with_tool(() => {
-    expect run_command(clean_command) == wrote("pass 1 of 2")
-    expect run_command(clean_command) == wrote("pass 2 of 2")
+    take_steps(2)
     expect run_command(clean_command) == CommandResult { stdout: cleaned }
-    expect files().keys() == ["a.rec"]
-    expect run_command(clean_command) == CommandResult { stdout: saved_healthy }
 
     next = "32K --file a.bin --record b.rec --seed 8"
     expect run_command("{next} --clean") == wrote("pass 1 of 2")

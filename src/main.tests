@@ -11,6 +11,31 @@ fn refusal(message: Str) -> CommandResult {
   CommandResult { exit_code: 2, stderr: "cardtruth: {message} (see --help)\n" }
 }
 
+fn check_report(design: Design, plan: Plan) {
+  faults = model.predicted_faults(as_on_command_line(design), plan)
+  failed_count = faults.count(found => not found.is_empty())
+  stretch = model.predicted_stretch(faults)
+
+  ran = run_command(arguments_for(design, plan))
+  expect ran.stderr == "" and ran.exit_code == if failed_count == 0 { 0 } else { 1 }
+  report = parse_report(ran.stdout)
+  expect report.claimed == design.claimed and report.plan == plan
+  expect report.failed_count == failed_count and (report.pattern is none) == (failed_count == 0)
+  if report.pattern is some(named) { expect model.is_true_pattern(named, design, faults) }
+  for address, listed in report.faults {
+    expect (address, Set.of(listed), listed.size)
+      == (address, faults[address], faults[address].size)
+  }
+
+  expect report.stretch == stretch and report.first_byte == stretch.map(span => span.first * 4096)
+  expect report.has_warning == (failed_count > 0 and stretch is not none)
+
+  // No two addresses in the stretch share a cell, whether or not the test saw that.
+  sound = report.stretch else return
+  cells = List.filled_by(sound.count(), i => model.cell_of(design, sound.first + i))
+  expect not cells.has(none) and Set.of(cells).size == sound.count()
+}
+
 test "a healthy card" with scenarios {
   stdout = """
     Tested 16 blocks (64.0 KiB) in 3 passes, with seed 18446744073709551615.
@@ -106,9 +131,8 @@ test "the other kinds of fake" with scenarios {
   })
 }
 
-test "a card that discards, and one whose blocks nearly all have the same stuck bits"
-    with scenarios {
-  discards = """
+test "a card that discards what it can't hold" with scenarios {
+  stdout = """
     Tested 8 blocks (32.0 KiB) in 2 passes, with seed 7.
     FAULTY: 4 blocks (16.0 KiB) failed.
     Pattern: all that's written from block 4 on is lost.
@@ -120,7 +144,14 @@ test "a card that discards, and one whose blocks nearly all have the same stuck 
     Write nothing outside it, since that may overwrite what's inside.
 
     """
-  stuck = """
+  with_tool(() => {
+    expect run_command("32K --real 16K --beyond discard --seed 7")
+      == CommandResult { exit_code: 1, stdout }
+  })
+}
+
+test "a card whose blocks nearly all have the same stuck bits" with scenarios {
+  stdout = """
     Tested 8 blocks (32.0 KiB) in 2 passes, with seed 7.
     FAULTY: 8 blocks (32.0 KiB) failed.
     Pattern: every block from 0 on failed.
@@ -134,36 +165,9 @@ test "a card that discards, and one whose blocks nearly all have the same stuck 
 
     """
   with_tool(() => {
-    expect run_command("32K --real 16K --beyond discard --seed 7")
-      == CommandResult { exit_code: 1, stdout: discards }
     expect run_command("32K --stuck-high 0-7=800 --stuck-high 0-7=808 --stuck-low 3=809 --seed 7")
-      == CommandResult { exit_code: 1, stdout: stuck }
+      == CommandResult { exit_code: 1, stdout }
   })
-}
-
-fn check_report(design: Design, plan: Plan) {
-  faults = model.predicted_faults(as_on_command_line(design), plan)
-  failed_count = faults.count(found => not found.is_empty())
-  stretch = model.predicted_stretch(faults)
-
-  ran = run_command(arguments_for(design, plan))
-  expect ran.stderr == "" and ran.exit_code == if failed_count == 0 { 0 } else { 1 }
-  report = parse_report(ran.stdout)
-  expect report.claimed == design.claimed and report.plan == plan
-  expect report.failed_count == failed_count and (report.pattern is none) == (failed_count == 0)
-  if report.pattern is some(named) { expect model.is_true_pattern(named, design, faults) }
-  for address, listed in report.faults {
-    expect (address, Set.of(listed), listed.size)
-      == (address, faults[address], faults[address].size)
-  }
-
-  expect report.stretch == stretch and report.first_byte == stretch.map(span => span.first * 4096)
-  expect report.has_warning == (failed_count > 0 and stretch is not none)
-
-  // No two addresses in the stretch share a cell, whether or not the test saw that.
-  sound = report.stretch else return
-  cells = List.filled_by(sound.count(), i => model.cell_of(design, sound.first + i))
-  expect not cells.has(none) and Set.of(cells).size == sound.count()
 }
 
 test "the report says what the card really did" (sample: Sample) with scenarios {

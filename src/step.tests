@@ -9,7 +9,7 @@ import ./tool {
 
 // From one step to the next.
 
-test "two tests, a photo and a mix-up" with scenarios {
+test "two tests with one seed take each other's file for their own" with scenarios {
   stale = """
     Tested 4 blocks (16.0 KiB) in 2 passes, with seed 7.
     FAULTY: 4 blocks (16.0 KiB) failed.
@@ -23,21 +23,17 @@ test "two tests, a photo and a mix-up" with scenarios {
 
     """
   with_tool(() => {
-    write_file("photo.jpg", "the only copy of a wedding photo\n")
-    expect is_refusal(run_command("16K --file photo.jpg --record a.rec --seed 7"), "exists")
     expect run_command("16K --file a.bin --record a.rec --seed 7") == wrote("pass 1 of 2")
-    expect is_refusal(run_command("16K --file photo.jpg --record a.rec --seed 7"), "wrong card")
     expect run_command("16K --file a.bin --record a.rec --seed 7") == wrote("pass 2 of 2")
     expect run_command("16K --file b.bin --record b.rec --seed 7") == wrote("pass 1 of 2")
     expect run_command("16K --file b.bin --record a.rec --seed 7")
       == CommandResult { exit_code: 1, stdout: stale }
     expect run_command("16K --file b.bin --record b.rec") == wrote("pass 2 of 2")
     expect run_command("16K --file b.bin --record b.rec") == CommandResult { stdout: healthy }
-    expect read_file("photo.jpg") == "the only copy of a wedding photo\n"
   })
 }
 
-test "each test draws its own seed, and later steps take the plan from the record" with scenarios {
+test "each test draws its own seed" with scenarios {
   with_tool(() => {
     expect run_command("16K --file a.bin --record a.rec --passes 3") == wrote("pass 1 of 3")
     expect run_command("16K --file b.bin --record b.rec") == wrote("pass 1 of 2")
@@ -86,6 +82,17 @@ test "the report is given again, even without the file" with scenarios {
 }
 
 // Refusals.
+
+test "a photo isn't overwritten, at the first step or a later one" with scenarios {
+  with_tool(() => {
+    write_file("photo.jpg", "the only copy of a wedding photo\n")
+    expect_refusal("16K --file photo.jpg --record a.rec --seed 7", "exists")
+    expect run_command(command) == wrote("pass 1 of 2")
+    expect_refusal("16K --file photo.jpg --record a.rec --seed 7", "wrong card")
+    expect run_command(command) == wrote("pass 2 of 2")
+    expect read_file("photo.jpg") == "the only copy of a wedding photo\n"
+  })
+}
 
 test "a first step that's refused creates nothing" with scenarios {
   with_tool(() => {
