@@ -170,6 +170,107 @@ test "a card whose blocks nearly all have the same stuck bits" with scenarios {
   })
 }
 
+test "a card that wraps, and whose real blocks are all stale" with scenarios {
+  stdout = """
+    Tested 16 blocks (64.0 KiB) in 2 passes, with seed 1.
+    FAULTY: 16 blocks (64.0 KiB) failed.
+    Pattern: addresses wrap around every 4 blocks (16.0 KiB).
+
+    Failed blocks:
+      0-11   misplaced  holds the data meant for 12-15, over and over
+      12-15  stale      still holds the data of pass 1
+
+    Largest sound stretch: none.
+
+    """
+  with_tool(() => {
+    expect run_command("64K --real 16K --stale 0-3") == CommandResult { exit_code: 1, stdout }
+  })
+}
+
+test "a card that wraps, with a dead block and a short last lap" with scenarios {
+  stdout = """
+    Tested 11 blocks (44.0 KiB) in 2 passes, with seed 1.
+    FAULTY: 8 blocks (32.0 KiB) failed.
+    Pattern: addresses wrap around every 4 blocks (16.0 KiB).
+
+    Failed blocks:
+      1    lost       reads as blank
+      4    misplaced  holds the data meant for 0
+      5    lost       reads as blank
+      6-7  misplaced  holds the data meant for 2-3
+      8    misplaced  holds the data meant for 0
+      9    lost       reads as blank
+      10   misplaced  holds the data meant for 2
+
+    Largest sound stretch: 2-3, which is 2 blocks (8.0 KiB) from byte 8192.
+    Write nothing outside it, since that may overwrite what's inside.
+
+    """
+  with_tool(() => {
+    expect run_command("44K --real 16K --dead 1") == CommandResult { exit_code: 1, stdout }
+  })
+}
+
+test "a card that repeats its last block" with scenarios {
+  stdout = """
+    Tested 16 blocks (64.0 KiB) in 2 passes, with seed 1.
+    FAULTY: 12 blocks (48.0 KiB) failed.
+    Pattern: every address from 4 on repeats block 3.
+
+    Failed blocks:
+      4-15  misplaced  holds the data meant for 3, over and over
+
+    Largest sound stretch: 0-3, which is 4 blocks (16.0 KiB) from byte 0.
+    Write nothing outside it, since that may overwrite what's inside.
+
+    """
+  with_tool(() => {
+    expect run_command("64K --real 16K --beyond repeat") == CommandResult { exit_code: 1, stdout }
+  })
+}
+
+test "a torn block and a garbled one, in three passes" with scenarios {
+  stdout = """
+    Tested 11 blocks (44.0 KiB) in 3 passes, with seed 1.
+    FAULTY: 2 blocks (8.0 KiB) failed.
+    Pattern: scattered faults.
+
+    Failed blocks:
+      3  torn       has 5 of 8 sectors from the latest write
+      7  garbled    holds data that was never written
+
+    Largest sound stretch: 0-2, which is 3 blocks (12.0 KiB) from byte 0.
+    Write nothing outside it, since that may overwrite what's inside.
+
+    """
+  with_tool(() => {
+    expect run_command("44K --torn 3=5 --noise 7 --passes 3")
+      == CommandResult { exit_code: 1, stdout }
+  })
+}
+
+test "a block with a stuck bit and a flipped one, which an alias leads to" with scenarios {
+  stdout = """
+    Tested 8 blocks (32.0 KiB) in 2 passes, with seed 1.
+    FAULTY: 2 blocks (8.0 KiB) failed.
+    Pattern: scattered faults.
+
+    Failed blocks:
+      2  stuck      bit 64 stuck at 1
+      2  flipped    bit 0 misread as 0, not confirmed as stuck
+      6  misplaced  holds the data meant for 0
+
+    Largest sound stretch: 3-5, which is 3 blocks (12.0 KiB) from byte 12288.
+    Write nothing outside it, since that may overwrite what's inside.
+
+    """
+  with_tool(() => {
+    expect run_command("32K --flip 2=0 --stuck-high 2=64 --alias 6=0")
+      == CommandResult { exit_code: 1, stdout }
+  })
+}
+
 test "the report says what the card really did" (sample: Sample) with scenarios {
   with_tool(() => check_report(sample.design(), sample.plan()))
 }

@@ -33,6 +33,14 @@ test "two tests with one seed take each other's file for their own" with scenari
   })
 }
 
+test "later steps take the passes from the record, but have to give the same size" with scenarios {
+  with_tool(() => {
+    expect run_command("16K --file a.bin --record a.rec --passes 3") == wrote("pass 1 of 3")
+    expect_refusal("20K --file a.bin --record a.rec", "match")
+    expect run_command("16K --file a.bin --record a.rec") == wrote("pass 2 of 3")
+  })
+}
+
 test "each test draws its own seed" with scenarios {
   with_tool(() => {
     expect run_command("16K --file a.bin --record a.rec --passes 3") == wrote("pass 1 of 3")
