@@ -1,5 +1,5 @@
-// Steps that run undisturbed. See also interruptions.tests, file_faults.tests and clean.tests.
-import codec
+// Steps that run undisturbed. The other tests of steps are in interruptions.tests,
+// file_faults.tests, old_records.tests and clean.tests.
 import server/scenarios { CommandResult, read_file, remove_file, run_command, write_file }
 import ./block { block_size }
 import ./tool {
@@ -156,16 +156,6 @@ test "a later step that's refused changes nothing, and the test can go on" with 
 
     take_steps(2 - steps)
     expect run_command(command) == CommandResult { stdout: healthy }
-  })
-}
-
-test "a record in the first format is refused" with scenarios {
-  with_tool(() => {
-    take_steps(1)
-    hex = "0b57df58ef1d56f882057c6ffc86fc19244b2d70d97096bc00e6"
-      + "811b8d6082bb9a09f7410060008260b0e9ec020704811b8d6001"
-    write_file("a.rec", concat(["CARDTRUE RECORD\n", codec.from_hex(hex) else panic("bad hex")]))
-    expect_refusal(command, "by this version")
   })
 }
 
