@@ -1,7 +1,9 @@
 // A real card, reached through a file on it. Block N is at byte N × 4096.
+import file_details
 import io
 import ./block { Block, block_size }
 import ./card { Card, History }
+import ./refusal { Refusal }
 import ./signature { Signature }
 import ./span { Address, BlockCount }
 import ./survey { Survey }
@@ -17,6 +19,14 @@ pub type FileCard {
 
 pub spec fn FileCard.has_shown_signature(self) -> Bool {
   any reading in @past.readings { @signature.is_on(reading.found, reading.address) }
+}
+
+pub fn open_to_read(file: Path) -> io.File {
+  file_details.open_regular_file(file) catch e {
+    if e.reason is :missing | :not_folder { fail Refusal.file_missing }
+    if e.reason is :is_folder | :not_file { fail Refusal.not_ordinary }
+    fail e
+  }
 }
 
 pub fn FileCard.new(take file: io.File, signature: Signature) -> FileCard {
@@ -76,4 +86,11 @@ pub fn FileCard.search(edit self) {
     if @is_traced { return }
     @read(address, edit found)
   }
+}
+
+// Refuses the file unless a read has traced it.
+pub fn FileCard.confirm(self) {
+  claim if succeeds { @has_shown_signature() }
+
+  if not @is_traced { fail Refusal.wrong_card }
 }

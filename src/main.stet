@@ -4,12 +4,14 @@ import printf
 import system
 import unix { Machine }
 import ./block { block_size }
+import ./clean
 import ./options { Options }
+import ./refusal { Refusal }
 import ./report
 import ./signature { Signature }
 import ./simulator { Design, SimulatedCard }
 import ./span { Address, Span }
-import ./step { Refusal, Request }
+import ./step { Request }
 import ./survey { Outcome, Plan, Survey }
 
 fn main() -> u8 {
@@ -78,14 +80,14 @@ fn take_step(request: Request, file: Path, record: Path, should_clean: Bool) -> 
   }
 
   // The file is only deleted if that was asked for, once the step has found the test finished.
-  claim before step.clean(sought, _, _) {
+  claim before clean.delete_file(sought, _, _) {
     should_clean and any step.run(_, _, _) returned progress {
       progress is :finished(_, _, signature, _) and signature == sought
     }
   }
 
   // The report says so if this run deleted it, and only then.
-  claim before report.file_notes(is_deleted) { is_deleted == (step.clean returned true) }
+  claim before report.file_notes(is_deleted) { is_deleted == (clean.delete_file returned true) }
 
   progress = step.run(request, file, record) catch e {
     return match e {
@@ -106,7 +108,7 @@ fn take_step(request: Request, file: Path, record: Path, should_clean: Bool) -> 
 
 // Returns whether this run deleted the file. A failure is logged, and doesn't hold up the report.
 fn try_to_clean(signature: Signature, file: Path, record: Path) -> Bool {
-  step.clean(signature, file, record) catch e {
+  clean.delete_file(signature, file, record) catch e {
     Log.line("cardtruth: couldn't delete the test's file: {e}")
     false
   }

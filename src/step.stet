@@ -1,11 +1,11 @@
 // Takes one step in the test of a card that's plugged in: it reads back one round, and writes the
 // next. The record is saved between the two, and again once the writing has reached the card.
-import file_changes
 import file_details
 import io
 import ./block { Label, block_size }
 import ./file_card { FileCard }
 import ./record { Lock, Record }
+import ./refusal { Refusal }
 import ./signature { Signature }
 import ./span { Address, BlockCount }
 import ./survey { Outcome, PassCount, Plan, Round, Survey }
@@ -16,42 +16,11 @@ pub data Request { claimed: BlockCount, passes: PassCount?, seed: u64? }
 // A finished test `is_saved` if it was already over, so that this run tested no card.
 pub type Progress = wrote(Plan, Round) | finished(Plan, Outcome, Signature, is_saved: Bool)
 
-pub type Refusal =
-  | one_file
-  | file_exists
-  | file_missing
-  | not_ordinary
-  | wrong_card
-  | not_record
-  | other_test(BlockCount, Plan)  // What the record has instead.
-  | running
-
-pub Refusal is Shown {
-  fn text(self) -> LogLine {
-    match self {
-      :one_file => "--file and --record are the same file"
-      :file_exists => "--file already exists, and a new test won't overwrite it"
-      :file_missing => "--file is missing. Is the card plugged in?"
-      :not_ordinary => "--file isn't an ordinary file"
-      :wrong_card => {
-        causes: LogLine = "the wrong card, or one that keeps nothing"
-        "--file exists, but has nothing of this test. It may be {causes}"
-      }
-      :not_record => "--record is damaged, or isn't the record of a test by this version"
-      :other_test(claimed, Plan { passes, seed }) => {
-        size = claimed * block_size / 1024
-        "that doesn't match --record, which has {size}K --passes {passes} --seed {seed}"
-      }
-      :running => "another step is running on --record"
-    }
-  }
-}
-
 pub fn run(request: Request, file: Path, record_path: Path) -> Progress {
   // Blocks are only written through `write`, to a file that this step has created or traced.
   claim never uses FileCard.write except [write]
-  claim before write(_, _, _) { io.save_new returned _ or confirm returned _ }
-  claim before io.File.resize(_, _) { confirm returned _ }
+  claim before write(_, _, _) { io.save_new returned _ or FileCard.confirm returned _ }
+  claim before io.File.resize(_, _) { FileCard.confirm returned _ }
 
   // By then the record has all that's known, and says that the card isn't ready to be read.
   claim before write(state, _, _) {
@@ -130,7 +99,7 @@ fn carry_on(take state: Record, held: Lock, file: Path, record_path: Path) -> Pr
   claim if not (old state).is_written { Survey.read_back never called }
   claim before record.save(_, saved, _) {
     if (old state).is_written {
-      (Survey.read_back returned _ and confirm returned _)
+      (Survey.read_back returned _ and FileCard.confirm returned _)
         or any Survey.read_back<FileCard>(_, card) failed _ {
           card.is_traced and saved.is_written and saved.survey.round() == (old state).survey.round()
         }
@@ -159,7 +128,7 @@ fn carry_on(take state: Record, held: Lock, file: Path, record_path: Path) -> Pr
   }
 
   // It's opened just to read, since a card that has turned read-only can still take its last step.
-  var card = FileCard.written_by(state.survey, open_file(file))
+  var card = FileCard.written_by(state.survey, file_card.open_to_read(file))
   _lock = read_and_save(edit state, edit card, record_path) catch io.Error(e) {
     if card.is_traced and state.survey.has_doubts() { rescue(state, held, record_path) }
     fail e
@@ -180,7 +149,7 @@ fn read_and_save(edit state: Record, edit card: FileCard, record_path: Path) -> 
   if state.is_written { state.survey.read_back(edit card) }
   state.is_written = false
   if not reads_all and not card.is_traced { card.search() }
-  confirm(card)
+  card.confirm()
   record.save(record_path, state)
 }
 
@@ -203,20 +172,6 @@ fn restart(file: Path, target: io.File, claimed: BlockCount) {
   io.sync_parent(file)
 }
 
-fn confirm(card: FileCard) {
-  claim if succeeds { card.has_shown_signature() }
-
-  if not card.is_traced { fail Refusal.wrong_card }
-}
-
-fn open_file(file: Path) -> io.File {
-  file_details.open_regular_file(file) catch e {
-    if e.reason is :missing | :not_folder { fail Refusal.file_missing }
-    if e.reason is :is_folder | :not_file { fail Refusal.not_ordinary }
-    fail e
-  }
-}
-
 fn write(take state: Record, take target: io.File, record_path: Path) -> Progress {
   // The record only says that a round is written once all of it has been flushed.
   claim before record.save(_, _, _) {
@@ -234,34 +189,4 @@ fn write(take state: Record, take target: io.File, record_path: Path) -> Progres
 fn finish(take state: Record, is_saved: Bool) -> Progress {
   (plan, signature) = (state.survey.plan, state.survey.signature())
   :finished(plan, state.survey.outcome(), signature, is_saved)
-}
-
-// Deletes a finished test's file. Returns false if it was already gone.
-pub fn clean(signature: Signature, file: Path, record_path: Path) -> Bool {
-  claim (succeeds and result) == (file_changes.remove_file returned _)
-
-  // Nothing goes until the file has been traced to this test, and the record has been flushed.
-  claim never uses files except [files.read, io.sync_parent, file_changes.remove_file]
-  claim before file_changes.remove_file(_, _) { confirm returned _ and io.sync_parent returned _ }
-  claim before FileCard.new(_, sought) { sought == signature }
-
-  opened = open_file(file) catch Refusal.file_missing { return false }
-  var card = FileCard(opened, signature)
-  card.search()
-  confirm(card)
-
-  // An interrupted save can be visible without being durable, and without the file, the last round
-  // could never be read again.
-  io.sync_parent(file_details.resolve_link(record_path))
-
-  // The name may have passed to another file meanwhile. That's asked while ours is open, since a
-  // new file can inherit a closed one's identity.
-  target = file_details.resolve_link(file)
-  named = file_details.metadata(target, follow: false) else return false
-  if not named.is_same_file(file_details.metadata_of(card.file)) { fail io.error(file, :changed) }
-  _ = take card  // An open file would keep its space until after the removal is flushed.
-
-  // Unlike `io.remove`, this tells us if another run got there first.
-  file_changes.remove_file(target) catch io.Error { reason: :missing, .. } { return false }
-  true
 }
