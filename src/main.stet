@@ -11,7 +11,7 @@ import ./report
 import ./signature { Signature }
 import ./simulator { Design, SimulatedCard }
 import ./span { Address, Span }
-import ./step { Request }
+import ./step { FinishedTest, Request }
 import ./survey { Outcome, Plan, Survey }
 
 fn main() -> u8 {
@@ -24,7 +24,7 @@ fn main() -> u8 {
   // The report gives the plan that was run, and its outcome.
   claim before report.render(plan, outcome) {
     test_card(_, plan) returned outcome or any step.run(_, _, _) returned progress {
-      progress is :finished(ran, found, _, _) and ran == plan and found == outcome
+      progress is :finished(ended) and ended.plan == plan and ended.outcome == outcome
     }
   }
 
@@ -69,7 +69,7 @@ fn take_step(request: Request, file: Path, record: Path, should_clean: Bool) -> 
       } else {
         match progress {
           :wrote(_, _) => 4
-          :finished(_, outcome, _, _) => if outcome.findings.runs.is_empty() { 0 } else { 1 }
+          :finished(ended) => if ended.outcome.findings.runs.is_empty() { 0 } else { 1 }
         }
       }
   }
@@ -82,7 +82,7 @@ fn take_step(request: Request, file: Path, record: Path, should_clean: Bool) -> 
   // The file is only deleted if that was asked for, once the step has found the test finished.
   claim before clean.delete_file(sought, _, _) {
     should_clean and any step.run(_, _, _) returned progress {
-      progress is :finished(_, _, signature, _) and signature == sought
+      progress is :finished(ended) and ended.signature == sought
     }
   }
 
@@ -98,7 +98,7 @@ fn take_step(request: Request, file: Path, record: Path, should_clean: Bool) -> 
 
   match progress {
     :wrote(plan, round) => print(report.next_step(plan, round), 4)
-    :finished(plan, outcome, signature, is_saved) => {
+    :finished(FinishedTest { plan, outcome, signature, is_saved }) => {
       is_deleted = should_clean and try_to_clean(signature, file, record)
       text = report.render(plan, outcome) + report.file_notes(is_deleted)
       print(if is_saved { report.saved_notice + text } else { text }, verdict(outcome))

@@ -13,8 +13,14 @@ import ./survey { Outcome, PassCount, Plan, Round, Survey }
 // What the command line asks for.
 pub data Request { claimed: BlockCount, passes: PassCount?, seed: u64? }
 
-// A finished test `is_saved` if it was already over, so that this run tested no card.
-pub type Progress = wrote(Plan, Round) | finished(Plan, Outcome, Signature, is_saved: Bool)
+pub type Progress = wrote(Plan, Round) | finished(FinishedTest)
+
+pub data FinishedTest {
+  plan: Plan,
+  outcome: Outcome,
+  signature: Signature,  // What --clean knows the test's file by.
+  is_saved: Bool,        // Whether it was already over, so that this run tested no card.
+}
 
 pub fn run(request: Request, file: Path, record_path: Path) -> Progress {
   // Blocks are only written through `write`, to a file that this step has created or traced.
@@ -188,5 +194,5 @@ fn write(take state: Record, take target: io.File, record_path: Path) -> Progres
 
 fn finish(take state: Record, is_saved: Bool) -> Progress {
   (plan, signature) = (state.survey.plan, state.survey.signature())
-  :finished(plan, state.survey.outcome(), signature, is_saved)
+  :finished(FinishedTest { plan, outcome: state.survey.outcome(), signature, is_saved })
 }
