@@ -94,3 +94,10 @@ pub fn FileCard.confirm(self) {
 
   if not @is_traced { fail Refusal.wrong_card }
 }
+
+// Fails if the name has passed to another file since this one was opened.
+pub fn FileCard.reopen_to_write(self, path: Path) -> io.File {
+  target = io.open_to_write(path, create: false)
+  if not target.stat().is_same_file(@file.stat()) { fail target.error(:changed) }
+  target
+}

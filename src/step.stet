@@ -80,21 +80,34 @@ fn begin(request: Request, file: Path, record_path: Path) -> Progress {
     fail Refusal.running
   }
 
-  create(file, plan) catch e {
-    // The file can't be put there, so no test has begun.
-    if e.reason is :exists | :missing | :not_folder | :invalid { io.remove(record_path) }
-    if e.reason is :exists { fail Refusal.file_exists }
+  create_and_write(state, file, record_path, is_new_test: true)
+}
+
+fn draw_seed() -> u64 { Random.bytes(8).le64(0) else panic("asked for 8 bytes") }
+
+// The file never exists without a block of this test, so it can be traced after any interruption.
+fn create_and_write(
+  take state: Record,
+  file: Path,
+  record_path: Path,
+  is_new_test: Bool,
+) -> Progress {
+  io.save_new(file, block.build(Label {
+    address: 0,
+    pass: 1,
+    seed: state.survey.plan.seed,
+  })) catch e {
+    if is_new_test { call_off(record_path, e) }
     fail e
   }
 
   write(state, io.open_to_write(file, create: false), record_path)
 }
 
-fn draw_seed() -> u64 { Random.bytes(8).le64(0) else panic("asked for 8 bytes") }
-
-// The file never exists without a block of this test, so it can be traced after any interruption.
-fn create(file: Path, plan: Plan) {
-  io.save_new(file, block.build(Label { address: 0, pass: 1, seed: plan.seed }))
+// If the error means that the file can't be put there, no test has begun.
+fn call_off(record_path: Path, error: io.Error) {
+  if error.reason is :exists | :missing | :not_folder | :invalid { io.remove(record_path) }
+  if error.reason is :exists { fail Refusal.file_exists }
 }
 
 // The record is saved before any write, even if it's unchanged, since an interrupted save can be
@@ -126,37 +139,61 @@ fn carry_on(take state: Record, held: Lock, file: Path, record_path: Path) -> Pr
     }
   }
 
-  is_first_step = state.survey.round() == :pass(1) and not state.is_written
-  if is_first_step and not io.exists(file) {
-    _lock = record.save(record_path, state)
-    create(file, state.survey.plan)
-    return write(state, io.open_to_write(file, create: false), record_path)
+  if state.survey.round() == :pass(1) and not state.is_written {
+    return begin_again(state, file, record_path)
   }
 
   // It's opened just to read, since a card that has turned read-only can still take its last step.
   var card = FileCard.written_by(state.survey, file_card.open_to_read(file))
-  _lock = read_and_save(edit state, edit card, record_path) catch io.Error(e) {
-    if card.is_traced and state.survey.has_doubts() { rescue(state, held, record_path) }
-    fail e
+  _lock = check_card(edit state, edit card, held, record_path)
+  if state.survey.is_finished() { return finish(state, is_saved: false) }
+  write(state, card.reopen_to_write(file), record_path)
+}
+
+// Takes a first step that was stopped before it had written all of pass 1.
+fn begin_again(take state: Record, file: Path, record_path: Path) -> Progress {
+  if not io.exists(file) {
+    _lock = record.save(record_path, state)
+    return create_and_write(state, file, record_path, is_new_test: false)
   }
 
-  if state.survey.is_finished() { return finish(state, is_saved: false) }
+  var card = FileCard(file_card.open_to_read(file), state.survey.signature())
+  card.search()
+  card.confirm()
+  _lock = record.save(record_path, state)
 
-  target = io.open_to_write(file, create: false)
-  if not target.stat().is_same_file(card.file.stat()) { fail target.error(:changed) }
-  if is_first_step { restart(file, target, state.survey.claimed) }
+  // The file goes back to how it was created. If a flush failed, the space that it had just gained
+  // may lose whatever is written there until it's cut off.
+  target = card.reopen_to_write(file)
+  if target.size() <= state.survey.claimed * block_size { target.resize(block_size) }
+  io.sync_parent(file)
   write(state, target, record_path)
 }
 
-fn read_and_save(edit state: Record, edit card: FileCard, record_path: Path) -> Lock {
+// Makes sure that it's the right card, and saves what's now known of it. If the last step was
+// stopped while it wrote, there's no round to read back.
+fn check_card(edit state: Record, edit card: FileCard, held: Lock, record_path: Path) -> Lock {
   proved require identical(card.history(), state.survey.history_once_written())
 
-  reads_all = state.is_written and state.survey.round() is :pass(_)
-  if state.is_written { state.survey.read_back(edit card) }
+  {
+    if state.is_written { read_round(edit state, edit card) } else { card.search() }
+    card.confirm()
+    record.save(record_path, state)
+  } catch io.Error(e) {
+    if card.is_traced and state.survey.has_doubts() { rescue(state, held, record_path) }
+    fail e
+  }
+}
+
+fn read_round(edit state: Record, edit card: FileCard) {
+  proved require identical(card.history(), state.survey.history_once_written())
+
+  is_retest = state.survey.round() is :retest(_)
+  state.survey.read_back(edit card)
   state.is_written = false
-  if not reads_all and not card.is_traced { card.search() }
-  card.confirm()
-  record.save(record_path, state)
+
+  // A retest reads only a few blocks, but any other may show that it's the right card.
+  if is_retest and not card.is_traced { card.search() }
 }
 
 // Saves what was read before an error, since the card may read right the next time. If the error
@@ -169,13 +206,6 @@ fn rescue(state: Record, held: Lock, record_path: Path) {
   } catch e {
     Log.line("cardtruth: the card has read wrong, and --record may not say so: {e}")
   }
-}
-
-// Takes the file back to how `create` leaves it. If a flush failed, the space that the file had
-// just gained may lose whatever is written there until it's cut off.
-fn restart(file: Path, target: io.File, claimed: BlockCount) {
-  if target.size() <= claimed * block_size { target.resize(block_size) }
-  io.sync_parent(file)
 }
 
 fn write(take state: Record, take target: io.File, record_path: Path) -> Progress {
