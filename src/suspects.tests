@@ -58,7 +58,7 @@ fn read_into(edit suspects: Suspects, readings: [Reading]) -> List<Set<WrongBit>
   wrong
 }
 
-test "patches give the findings that a set of bits for each block would" (
+test "sightings give the findings that a set of bits for each block would" (
   passes: List<Reading>,
   retests: List<Reading>,
 ) {
