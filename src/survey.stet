@@ -102,14 +102,63 @@ pub fn Survey.read_back(edit self, edit card: any Card) {
 
   claim if fails { @round() == (old self).round() }
 
-  (spans, pass) = (@spans(), @pass())
-  if @round() is :pass(_) {
-    check_all(edit card, spans, pass, @plan.seed, edit @findings, edit @suspects, edit @clues)
-  } else {
-    check_all(edit card, spans, pass, @plan.seed, edit @findings, edit @retest, edit @clues)
+  @check_all(edit card, @spans(), @pass())
+  if @pass() % 2 == 0 { @round_suspects().compact() }
+  @rounds_read += 1
+}
+
+fn Survey.check_all(edit self, edit card: any Card, spans: [Span], pass: Pass) {
+  proved require is_filled(card.history().written, spans, pass, @plan.seed)
+  proved require every a: Address {
+    if covers(spans, a) { @is_due(a) }
   }
 
-  @rounds_read += 1
+  spec start = (old self).state(old card)
+  claim follows(start, @state(card), spans)
+  claim if succeeds { had_pass(card.history(), spans, pass, @plan.seed) }
+
+  spec written = card.history().written
+  var found = [u8(0); block_size]
+  for done, span in spans {
+    invariant identical(card.history().written, written)
+
+    for address in span.first..span.end {
+      invariant identical(card.history().written, written)
+      invariant follows(start, @state(card), spans)
+      invariant every a: Address {
+        if covers(spans[..done], a) or span.first <= a < address {
+          was_read(card.history(), a, written)
+        }
+      }
+
+      @check(edit card, Label { address, pass, seed: @plan.seed }, edit found)
+    }
+  }
+}
+
+// Reads one block into `found`, and notes what's wrong with it.
+fn Survey.check(edit self, edit card: any Card, expected: Label, edit found: Block) {
+  proved require holds(card.history().written, expected) and @is_due(expected.address)
+  spec start = (old self).state(old card)
+  claim if succeeds {
+    identical(card.history(), start.history.after_read(expected.address, found))
+  }
+
+  claim follows(start, @state(card), [Span.single(expected.address)])
+
+  card.read(expected.address, edit found)
+  diagnosed = diagnosis.diagnose(found, expected)
+  @clues.note(expected, found, diagnosed)
+  match diagnosed {
+    none => @round_suspects().add(expected, [])
+    some(:flipped(bits)) => @round_suspects().add(expected, bits)
+    some(fault) => @findings.record(expected.address, fault)
+  }
+}
+
+// A retest's wrong bits are kept apart from the passes', so that the two can be compared.
+fn Survey.round_suspects(self) -> edit Suspects {
+  if @round() is :pass(_) { @suspects } else { @retest }
 }
 
 pub fn Survey.outcome(take self) -> Outcome {
@@ -185,42 +234,6 @@ pub fn run(edit card: any Card, plan: Plan) -> Outcome {
   survey.outcome()
 }
 
-fn check_all(
-  edit card: any Card,
-  spans: [Span],
-  pass: Pass,
-  seed: u64,
-  edit findings: Findings,
-  edit suspects: Suspects,
-  edit clues: Clues,
-) {
-  proved require is_filled(card.history().written, spans, pass, seed)
-  spec start = state(old card, old findings, old suspects)
-  claim follows(start, state(card, findings, suspects), spans)
-  claim if succeeds { had_pass(card.history(), spans, pass, seed) }
-
-  spec written = card.history().written
-  var found = [u8(0); block_size]
-  for done, span in spans {
-    invariant identical(card.history().written, written)
-
-    for address in span.first..span.end {
-      invariant identical(card.history().written, written)
-      invariant follows(start, state(card, findings, suspects), spans)
-      invariant every a: Address {
-        if covers(spans[..done], a) or span.first <= a < address {
-          was_read(card.history(), a, written)
-        }
-      }
-
-      expected = Label { address, pass, seed }
-      check(edit card, expected, edit found, edit findings, edit suspects, edit clues)
-    }
-  }
-
-  if pass % 2 == 0 { suspects.compact() }
-}
-
 // Writing goes from the top down, so that of two addresses that share storage, the lower keeps its
 // data. A card that wraps is then sound from block 0, where its partition table has to go.
 fn fill(edit card: any Card, spans: [Span], pass: Pass, seed: u64) {
@@ -239,33 +252,6 @@ fn fill(edit card: any Card, spans: [Span], pass: Pass, seed: u64) {
 
       card.write(address, block.build(Label { address, pass, seed }))
     }
-  }
-}
-
-// Reads one block into `found`, and notes what's wrong with it.
-fn check(
-  edit card: any Card,
-  expected: Label,
-  edit found: Block,
-  edit findings: Findings,
-  edit suspects: Suspects,
-  edit clues: Clues,
-) {
-  proved require holds(card.history().written, expected)
-  spec start = state(old card, old findings, old suspects)
-  claim if succeeds {
-    identical(card.history(), start.history.after_read(expected.address, found))
-  }
-
-  claim follows(start, state(card, findings, suspects), [Span.single(expected.address)])
-
-  card.read(expected.address, edit found)
-  diagnosed = diagnosis.diagnose(found, expected)
-  clues.note(expected, found, diagnosed)
-  match diagnosed {
-    none => suspects.add(expected, [])
-    some(:flipped(bits)) => suspects.add(expected, bits)
-    some(fault) => findings.record(expected.address, fault)
   }
 }
 

@@ -9,11 +9,14 @@ spec fn was_read(history: History, address: Address, written: SpecMap<Address, B
 
 spec data State { history: History, findings: Findings, suspects: Suspects }
 
-spec fn state(card: any Card, findings: Findings, suspects: Suspects) -> State {
-  State { history: card.history(), findings, suspects }
+spec fn Survey.state(self, card: any Card) -> State {
+  State { history: card.history(), findings: @findings, suspects: @suspects }
 }
 
-spec fn Survey.state(self, card: any Card) -> State { state(card, @findings, @suspects) }
+// A retest only reads suspects, so its wrong bits put no new block in doubt.
+spec fn Survey.is_due(self, address: Address) -> Bool {
+  @round() is :pass(_) or @suspects.has(address)
+}
 
 // The address has failed or is a suspect if a read of it was wrong, and only then.
 spec fn State.agrees_at(self, address: Address) -> Bool {
