@@ -41,6 +41,27 @@ pub spec fn covered_in(spans: [Span], first: Int, end: Int) -> Int {
   range_list(first, end).count(address => covers(spans, address))
 }
 
+// Returns the same addresses, with spans that touch or overlap joined.
+pub fn merged(spans: [Span]) -> List<Span> {
+  claim every address: Address { covers(result, address) == covers(spans, address) }
+
+  var joined = List<Span>()
+  in_order = spans.sorted_by(span => span.first)
+  for done, span in in_order {
+    invariant every address: Address {
+      covers(joined, address) == covers(in_order[..done], address)
+    }
+
+    if edit joined.last() is some(last) and last.first <= span.first <= last.end {
+      last.end = max(last.end, span.end)
+    } else {
+      joined.push(span)
+    }
+  }
+
+  joined
+}
+
 // Counts an address once, however many of the spans have it.
 pub fn count_covered(spans: [Span]) -> Int {
   claim result == covered_in(spans, 0, max_blocks)
