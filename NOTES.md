@@ -21,9 +21,9 @@
 ### The test
 - K, M, G and T are powers of 1,024, with or without a B, and a size is a whole number of blocks.
 - There are at least two passes, since one can't show stale data or try each bit both ways.
+  Every second pass inverts every bit, and `--passes` adds more.
 - Blocks are written from the top down, so of addresses that share storage, the lowest tests sound.
-  Through a file, that holds for a card that wraps. Other addresses that share storage may be flushed
-  together, and then any one of them may test sound, or none.
+  The rule on flushes, below, says how far that holds through a file.
 - Blocks with wrong bits get two extra passes. A bit is stuck if it's wrong the same way there too,
   and flipped if not.
 
@@ -47,11 +47,14 @@
   equally long sound stretches, the lower is recommended.
 
 ### A simulated card
+- `--beyond repeat` uses the last real block for the rest, and `--beyond discard` drops the rest.
+  Neither does anything unless `--real` is less than the claimed size.
+- A wrap, a repeat and `--alias` are reported as misplaced, a discard and `--dead` as lost, `--flip` as
+  flipped and `--noise` as garbled. The other flaws keep their names. A BIT is from 0 to 32767.
 - A flaw belongs to a block's storage, and an alias is followed once. So with `--alias 5=7 --dead 5`,
   block 5 works.
 - Where flaws overlap, the first `--alias` and the fewest `--torn` sectors win, and `--stuck-high`
   outranks `--stuck-low`.
-- `--beyond` does nothing unless `--real` is less than the claimed size.
 
 ### A card that's plugged in
 - FILE can be *traced* to this test if one sector in its first SIZE bytes is a copy, with at most an
@@ -63,11 +66,26 @@
   reads that are on record stay there. One that was stopped while it wrote is carried on by writing all
   of that pass again, with nothing read back. FILE still has to be traceable, but until pass 1 has been
   written, a missing FILE is created again.
-- Either path may be a link to an ordinary file.
+- A pass is flushed in batches, of 64M at most and ever smaller toward block 0, so a card that wraps
+  gets its real size as the stretch. That takes a card that obeys a flush, and a FILE that lies on it
+  in one piece and in order. ext4 placed the batches in reverse, which can cost the stretch part of
+  one. Other addresses that share storage may be flushed together, and then any one of them may test
+  sound, or none. So a card that repeats one block may get one block less.
+- Later steps take the passes and the seed from RECORD, and are refused if SIZE, `--passes` or `--seed`
+  doesn't match it. A RECORD that's damaged or in the first format is refused too.
+- After an error, a step tries once more to save its wrong reads, and only warns if that fails.
+- Memory and RECORD don't grow with SIZE for a healthy card, or if every block has the same stuck bits,
+  within README.md's limits.
+- Either path may be a link to an ordinary file. Devices are refused.
 - A report counts as saved once RECORD says that the test is over, even if the last step was stopped
-  before it printed it. It then asks nothing of FILE but that it isn't RECORD. A refused run prints no
-  report, and so no `Saved report` line.
-- `--clean` only deletes an ordinary file that can be traced as it could at the last step, so one that
-  has lost every trace has to be deleted by hand. It deletes all of it, even bytes past SIZE, and even
-  if the report can't be printed. It leaves a link in place, and says nothing of one that leads
-  nowhere. A deletion that couldn't be flushed to the card counts as not done.
+  before it printed it. It's then given even without the card, and asks nothing of FILE but that it
+  isn't RECORD. A refused run prints no report, and so no `Saved report` line.
+- `--clean` does nothing on a step that writes, and isn't remembered. Once the test is over, it deletes
+  all of FILE, even bytes past SIZE, whatever the verdict and even if the report can't be printed. For
+  a link, it deletes the file that the link leads to. It keeps the link, RECORD and FILE's folder.
+  - FILE has to be an ordinary file that can be traced as it could at the last step, so one that has
+    lost every trace has to be deleted by hand. It's checked just before it's deleted, but a file that
+    takes its name in that instant would go in its place.
+  - If FILE is spared, can't be deleted, or its deletion can't be flushed, the report comes without the
+    last line, and standard error says why. If FILE is already gone, the link leads nowhere or the card
+    isn't plugged in, the line is just left out. The exit code is the same in every case.
