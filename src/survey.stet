@@ -123,7 +123,6 @@ fn Survey.check_all(edit self, edit card: any Card, spans: [Span], pass: Pass) {
     invariant identical(card.history().written, written)
 
     for address in span.first..span.end {
-      invariant identical(card.history().written, written)
       invariant follows(start, @state(card), spans)
       invariant every a: Address {
         if covers(spans[..done], a) or span.first <= a < address {
