@@ -92,11 +92,8 @@ fn create_and_write(
   record_path: Path,
   is_new_test: Bool,
 ) -> Progress {
-  io.save_new(file, block.build(Label {
-    address: 0,
-    pass: 1,
-    seed: state.survey.plan.seed,
-  })) catch e {
+  first = Label { address: 0, pass: 1, seed: state.survey.plan.seed }
+  io.save_new(file, block.build(first)) catch e {
     if is_new_test { call_off(record_path, e) }
     fail e
   }

@@ -19,7 +19,7 @@ data Guess { length: BlockCount, kept: Kept }
 
 // Returns the shortest guess that explains most addresses past its first lap, or none if there's no
 // such guess. It needn't explain all, since a bad cell hides the wrap at each address that leads to
-// it.
+// it. `failed_from` is the address after the last sound block.
 pub fn lap_length(outcome: Outcome, failed_from: Int) -> BlockCount? {
   proved require every address in failed_from..outcome.claimed {
     outcome.findings.has_failed(address)
